@@ -121,7 +121,9 @@ fn Glider.pull_for(self, steering: Steering, wind: Vec) -> Pull {
       track = heading_of(place - @position)
       crosswind = wind.dot(along(track + pi / 2.0))
       heading = track - (crosswind / meters_per_second(@airspeed)).asin()
-      whole(turn_between(@heading, heading) * 120.0).clamp(-100, 100)
+
+      // The faster it flies, the harder it has to pull for the same rate of turn.
+      whole(turn_between(@heading, heading) * 2.2 * F64(@airspeed)).clamp(-100, 100)
     }
   }
 }

@@ -1,0 +1,54 @@
+// How far a glider can get with no more lift. Heights are in meters.
+import ./geometry { Vec, distance }
+import ./glider { Airspeed, meters_per_second, sink_rate, to_meters }
+
+// A glide that starts at `airspeed`, and settles at `cruise`.
+pub data Glide { wind: Vec, airspeed: Airspeed, cruise: Airspeed }
+
+// The places in reach make a disk, which the wind pushes off center.
+pub data Range { center: Vec, radius: F64 }
+
+pub fn Range.has(self, place: Vec) -> Bool { distance(@center, place) <= @radius }
+
+pub fn Glide.range(self, position: Vec, height: F64) -> Range {
+  seconds = max(height - @reserve(0), 0.0) / @sink()
+  Range { center: position + @wind * seconds, radius: meters_per_second(@cruise) * seconds }
+}
+
+// The height that's left after gliding these legs. It's negative if they're out of range.
+pub fn Glide.spare_height(self, legs: [Vec], height: F64) -> F64 {
+  var spare = height
+  for index, leg in legs { spare -= @reserve(index) + leg.length() * @slope(leg) }
+  spare
+}
+
+// How far along these legs the glide goes.
+pub fn Glide.distance_along(self, legs: [Vec], height: F64) -> F64 {
+  var covered = 0.0, spare = height
+  for index, leg in legs {
+    spare -= @reserve(index)
+    cost = leg.length() * @slope(leg)
+    if cost > spare { return covered + max(spare, 0.0) / @slope(leg) }
+    covered += leg.length()
+    spare -= cost
+  }
+
+  covered
+}
+
+fn Glide.sink(self) -> F64 { to_meters(sink_rate(@cruise)) }
+
+// The height that's set aside for turning onto a leg, and on the first for slowing down too.
+fn Glide.reserve(self, leg_index: Int) -> F64 {
+  entry_speed = if leg_index == 0 { max(@airspeed, @cruise) } else { @cruise }
+  turn_seconds = 21.0
+  turn_seconds * (to_meters(sink_rate(entry_speed)) + @sink()) / 2.0
+}
+
+// The height that's lost for each meter over the ground, with the nose turned into any crosswind.
+fn Glide.slope(self, leg: Vec) -> F64 {
+  direction = leg.normalize_or_zero()
+  crosswind = @wind.cross(direction)
+  speed = meters_per_second(@cruise)
+  @sink() / (@wind.dot(direction) + (speed * speed - crosswind * crosswind).sqrt())
+}
