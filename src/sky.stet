@@ -18,6 +18,7 @@ const cycle = 1200.0
 const slowest_rise = 3.5
 const fastest_rise = 5.0
 const widest_radius = 290.0
+pub const widest_offset = 160.0
 
 // Beyond this many radii from its core, a thermal doesn't stir the air.
 const extent = 3.0
@@ -27,10 +28,12 @@ pub data Sky { land: Land, wind: Vec, cloud_base: F64 }
 pub data Thermal {
   source: Vec,
   start: F64,
-  lifetime: F64,  // how long the field feeds it
-  strength: F64,  // the lift in its core, at its best
-  radius: F64,    // where lift turns to sink
-  rise: F64,      // how fast the column as a whole grows upward
+  lifetime: F64,              // how long the field feeds it
+  strength: F64,              // the lift in its core, at its best
+  radius: F64,                // where lift turns to sink
+  rise: F64,                  // how fast the column as a whole grows upward
+  cloud_offset: Vec? = none,  // from the top of the column to its cloud, if it makes one
+  bird_height: F64? = none,
 }
 
 // A thermal at one height and moment.
@@ -102,6 +105,8 @@ fn Sky.thermal_in(self, column: Int, row: Int, time: F64) -> Thermal? {
     field_row = row * fields_per_block + rng.below(fields_per_block)
     if not @land.ground_of(field_column, field_row).is_sunny { continue }
     vigor = rng.float()
+    cloud_offset = along(uniform(edit rng, 0.0, tau)) * uniform(edit rng, 0.0, widest_offset)
+    bird_height = uniform(edit rng, 300.0, 900.0)
     return Thermal {
       source: field_center(field_column, field_row),
       start,
@@ -109,6 +114,8 @@ fn Sky.thermal_in(self, column: Int, row: Int, time: F64) -> Thermal? {
       strength: 2.8 + 3.4 * vigor,
       radius: uniform(edit rng, 210.0, widest_radius),
       rise: slowest_rise + (fastest_rise - slowest_rise) * vigor,
+      cloud_offset: if rng.chance(0.75) { cloud_offset } else { none },
+      bird_height: if rng.chance(0.4) { bird_height } else { none },
     }
   }
 
