@@ -1,0 +1,56 @@
+import ./geometry { vec }
+
+// A long tow, and then each of these banks for ten seconds.
+fn flown(day: Int, banks: [glider.Bank]) -> Flight {
+  sky = Sky.new(day)
+  var flight = Flight.new(Course.new(day), 0.0)
+  for _ in 0..600 { flight.advance(sky, Controls {}) }
+  for bank in banks.first_items(30) {
+    for _ in 0..40 {
+      flight.advance(sky, Controls { steering: :bank(bank), release: true })
+    }
+  }
+
+  flight
+}
+
+test "the gauge and the trail are equally late" (day: u32, banks: List<glider.Bank>) {
+  flight = flown(day, banks)
+  senses = flight.senses(Sky.new(day), [], 100)
+  then = flight.ticks() - 10
+  gained = flight.track[then].glider.height - flight.track[then - 1].glider.height
+  expect senses.gauge == F64(gained * 4) / 1000.0
+  expect senses.trail.all(mark => (mark.climb is none) == (mark.seconds_ago < 2.5))
+  expect senses.trail[90].climb == senses.gauge
+  expect senses.trail[90].position == flight.track[then].glider.position
+}
+
+test "the record agrees with the air that the replay shows" (day: u32, banks: List<glider.Bank>) {
+  flight = flown(day, banks)
+  for tick in 601..flight.ticks() {
+    before = flight.track[tick - 1].glider
+    after = flight.track[tick]
+    lift = Sky.new(day).lift_at(before.position, to_meters(before.height), F64(tick - 1) / 4.0)
+    sink = to_meters(glider.sink_rate(after.glider.airspeed, after.glider.pull))
+    expect after.climb.is_near(lift - sink, 0.005)
+  }
+}
+
+test "a point counts in free flight, and not on tow" {
+  nearby = Course { points: [origin, vec(9000.0, 0.0), origin, origin] }
+  var flight = Flight.new(nearby, 0.0)
+  for _ in 0..20 { flight.advance(Sky.new(1), Controls {}) }
+  expect flight.progress.reached == 0
+  flight.advance(Sky.new(1), Controls { release: true })
+  expect flight.progress.reached == 1
+}
+
+test "a flight ends where it lands" {
+  var flight = flown(1, [])
+  for _ in 0..4000 {
+    flight.advance(Sky.new(1), Controls { cruise: 160, release: true })
+  }
+
+  expect flight.is_over() and not flight.progress.is_finished() and flight.ticks() < 4000
+  expect flight.fix_at(9999).glider == flight.glider
+}

@@ -1,0 +1,39 @@
+// All that a pilot knows at one moment, from instruments and from looking out. The player's screen
+// is drawn from this, and the rivals fly by it. Heights are in meters, and rates in meters a
+// second.
+import ./course { Progress }
+import ./geometry { Vec }
+import ./glide { Glide }
+import ./glider { Airspeed, Stage }
+import ./signs { Signs }
+
+// A spot on the trail. It has no rate of climb until the gauge has reported it.
+pub data Mark { position: Vec, seconds_ago: F64, climb: F64? }
+
+pub data Senses {
+  time: F64,
+  stage: Stage,
+  position: Vec,
+  heading: F64,
+  airspeed: Airspeed,
+  altimeter: F64,  // in steps of 10 m, which is too coarse to stand in for the gauge
+  gauge: F64,
+  average: F64,
+  trail: List<Mark>,  // oldest first
+  progress: Progress,
+  wind: Vec,
+  cloud_base: F64,
+  signs: Signs,
+}
+
+pub fn Senses.glide(self, cruise: Airspeed) -> Glide {
+  Glide { wind: @wind, airspeed: @airspeed, cruise }
+}
+
+// The height to spare at the finish, after gliding round every point that's left.
+pub fn Senses.spare_height(self, cruise: Airspeed) -> F64 {
+  @glide(cruise).spare_height(@progress.legs_from(@position), @altimeter)
+}
+
+// Where the air that was felt at a mark has drifted to by now.
+pub fn Senses.drifted(self, mark: Mark) -> Vec { mark.position + @wind * mark.seconds_ago }
