@@ -54,13 +54,15 @@ pub fn Flight.distance_left(self) -> F64 { @progress.distance_left(@glider.posit
 // The trail as the pilot knew it at a tick, going back at most `length` ticks.
 pub fn Flight.trail(self, tick: Size, length: Size) -> List<Mark> {
   end = min(tick, @ticks())
+  reported = @track[max(end - lag_ticks, 0)].glider.height
   var marks = List<Mark>()
   for earlier in max(end - length, 0)..=end {
     fix = @track[earlier]
+    is_reported = end - earlier >= lag_ticks
     marks.push(Mark {
       position: fix.glider.position,
-      seconds_ago: seconds_at(end - earlier),
-      climb: if end - earlier >= lag_ticks { fix.climb } else { none },
+      climb: if is_reported { fix.climb } else { none },
+      gained_since: if is_reported { to_meters(reported - fix.glider.height) } else { 0.0 },
     })
   }
 

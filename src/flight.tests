@@ -20,7 +20,8 @@ test "the gauge and the trail are equally late" (day: u32, banks: List<glider.Ba
   then = flight.ticks() - 10
   gained = flight.track[then].glider.height - flight.track[then - 1].glider.height
   expect senses.gauge == F64(gained * 4) / 1000.0
-  expect senses.trail.all(mark => (mark.climb is none) == (mark.seconds_ago < 2.5))
+  expect senses.trail.size == 101 and senses.trail[..91].all(mark => mark.climb is not none)
+  expect senses.trail[91..].all(mark => mark.climb is none and mark.gained_since == 0.0)
   expect senses.trail[90].climb == senses.gauge
   expect senses.trail[90].position == flight.track[then].glider.position
 }

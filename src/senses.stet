@@ -7,8 +7,19 @@ import ./glide { Glide }
 import ./glider { Airspeed, Stage }
 import ./signs { Signs }
 
+// A pilot's rule of thumb for how fast a column grows upward, and so for how far it leans.
+pub const usual_rise = 4.2
+
 // A spot on the trail. It has no rate of climb until the gauge has reported it.
-pub data Mark { position: Vec, seconds_ago: F64, climb: F64? }
+pub data Mark {
+  position: Vec,
+  climb: F64?,
+  gained_since: F64,  // height, as far as the gauge has reported it
+}
+
+// Slides the mark up the leaning column to the pilot's height now, so that one circle can be
+// compared with the last.
+pub fn Mark.aligned(self, wind: Vec) -> Vec { @position + wind * (@gained_since / usual_rise) }
 
 pub data Senses {
   time: F64,
@@ -34,6 +45,3 @@ pub fn Senses.glide(self, cruise: Airspeed) -> Glide {
 pub fn Senses.spare_height(self, cruise: Airspeed) -> F64 {
   @glide(cruise).spare_height(@progress.legs_from(@position), @altimeter)
 }
-
-// Where the air that was felt at a mark has drifted to by now.
-pub fn Senses.drifted(self, mark: Mark) -> Vec { mark.position + @wind * mark.seconds_ago }

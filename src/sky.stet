@@ -17,7 +17,7 @@ const cycle = 1200.0
 
 const slowest_rise = 3.5
 const fastest_rise = 5.0
-const widest_radius = 290.0
+const widest_radius = 330.0
 pub const widest_offset = 160.0
 
 // Beyond this many radii from its core, a thermal doesn't stir the air.
@@ -42,7 +42,7 @@ pub data Core { center: Vec, strength: F64, radius: F64 }
 pub fn Sky.new(day: Int) -> Sky {
   var rng = dice([day])
   heading = uniform(edit rng, 0.0, tau)
-  wind = along(heading) * uniform(edit rng, 2.0, 4.5)
+  wind = along(heading) * uniform(edit rng, 1.8, 3.8)
   Sky { land: Land { day }, wind, cloud_base: F64(rng.between(22, 28) * 50) }
 }
 
@@ -111,8 +111,8 @@ fn Sky.thermal_in(self, column: Int, row: Int, time: F64) -> Thermal? {
       source: field_center(field_column, field_row),
       start,
       lifetime: uniform(edit rng, 650.0, 1000.0),
-      strength: 2.8 + 3.4 * vigor,
-      radius: uniform(edit rng, 210.0, widest_radius),
+      strength: 2.8 + 3.0 * vigor,
+      radius: uniform(edit rng, 240.0, widest_radius),
       rise: slowest_rise + (fastest_rise - slowest_rise) * vigor,
       cloud_offset: if rng.chance(0.75) { cloud_offset } else { none },
       bird_height: if rng.chance(0.4) { bird_height } else { none },

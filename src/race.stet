@@ -1,0 +1,95 @@
+// The race: everyone takes off together, and flies through the same air.
+import math { tau }
+import ./course { Course }
+import ./flight { Flight }
+import ./glider { Controls, ticks_per_second, to_meters }
+import ./pilot { Pilot, Rival }
+import ./senses { Senses }
+import ./signs { Circler }
+import ./sky { Sky }
+
+pub data Entry { rival: Rival, flight: Flight, pilot: Pilot, controls: Controls = Controls {} }
+
+pub type Race {
+  pub readonly day: Int,
+  pub readonly sky: Sky,
+  pub readonly player: Flight,
+  pub readonly entries: List<Entry>,
+  pub readonly tick: Size = 0,
+}
+
+pub type Outcome = finished(ticks: Size) | flying(distance_left: F64) | landed(distance_left: F64)
+
+// The player's has no rival.
+pub data Standing { rival: Rival?, outcome: Outcome }
+
+pub fn Race.new(day: Int) -> Race {
+  course = Course.new(day)
+  spacing = tau / F64(Rival.all.size + 1)
+  entries = Rival.all.map(rival => Entry {
+    rival,
+    flight: Flight.new(course, F64(Int(rival) + 1) * spacing),
+    pilot: Pilot.new(rival),
+  })
+
+  Race { day, sky: Sky.new(day), player: Flight.new(course, 0.0), entries }
+}
+
+// Flies everyone for one tick. The rivals think once a second.
+pub fn Race.advance(edit self, controls: Controls) {
+  if @tick % ticks_per_second == 0 {
+    for index in 0..@entries.size {
+      circling = @circling_except(@entries[index].rival)
+      edit entry = @entries[index]
+      if entry.flight.is_over() { continue }
+      entry.controls =
+        entry.pilot.decide(entry.flight.senses(@sky, circling, pilot.remembered_ticks))
+    }
+  }
+
+  @player.advance(@sky, controls)
+  for edit entry in @entries { entry.flight.advance(@sky, entry.controls) }
+  @tick += 1
+}
+
+// Lets the rivals fly on to the end. They all get there, since the lift dies in the evening.
+pub fn Race.run_out(edit self) {
+  while not @entries.all(entry => entry.flight.is_over()) { @advance(Controls {}) }
+}
+
+pub fn Race.player_senses(self, trail_ticks: Size) -> Senses {
+  @player.senses(@sky, @circling_except(none), trail_ticks)
+}
+
+fn Race.circling_except(self, viewer: Rival?) -> List<Circler> {
+  var circling = List<Circler>()
+  if viewer is not none and as_circler(@player) is some(player) { circling.push(player) }
+  for entry in @entries {
+    if viewer != entry.rival and as_circler(entry.flight) is some(other) { circling.push(other) }
+  }
+
+  circling
+}
+
+fn as_circler(flight: Flight) -> Circler? {
+  if flight.is_over() or not flight.glider.is_circling() { return none }
+  Circler { position: flight.glider.position, height: to_meters(flight.glider.height) }
+}
+
+// Finishers come first, by time, and then everyone else by how much of the course is left.
+pub fn Race.standings(self) -> List<Standing> {
+  var standings: List<Standing> = [Standing { rival: none, outcome: outcome_of(@player) }]
+  for entry in @entries {
+    standings.push(Standing { rival: entry.rival, outcome: outcome_of(entry.flight) })
+  }
+
+  standings.sorted_by(standing => match standing.outcome {
+    :finished(ticks) => (0, F64(ticks))
+    :flying(left) | :landed(left) => (1, left)
+  })
+}
+
+pub fn outcome_of(flight: Flight) -> Outcome {
+  if flight.progress.is_finished() { return :finished(flight.ticks()) }
+  if flight.is_over() { :landed(flight.distance_left()) } else { :flying(flight.distance_left()) }
+}
