@@ -23,7 +23,7 @@ pub fn Rgb.color(self) -> Color { :rgb(channel(@red), channel(@green), channel(@
 fn channel(level: F64) -> u8 { u8((level / 5.0 + 0.5).to_int_clamped(0, 51) * 5) }
 
 data Dots { bits: u8 = 0, color: Rgb = rgb(0, 0, 0) }
-data Label { column: Int, row: Int, text: Text, color: Rgb }
+data Label { column: Int, row: Int, text: Text, color: Rgb, fill: Rgb? }
 
 pub type Picture {
   columns: Size,
@@ -111,10 +111,10 @@ pub fn Picture.ring(edit self, center: Vec, radius: F64, color: Rgb) {
   }
 }
 
-// The text starts in the place's own cell.
-pub fn Picture.label(edit self, place: Vec, text: Str, color: Rgb) {
+// The text starts in the place's own cell. With no `fill`, the picture shows behind it.
+pub fn Picture.label(edit self, place: Vec, text: Str, color: Rgb, fill: Rgb? = none) {
   pixel = @pixel_of(place)
-  @labels.push(Label { column: floor(pixel.x), row: floor(pixel.y / 2.0), text, color })
+  @labels.push(Label { column: floor(pixel.x), row: floor(pixel.y / 2.0), text, color, fill })
 }
 
 pub fn Picture.draw(self, edit frame: Frame) {
@@ -137,7 +137,9 @@ pub fn Picture.draw(self, edit frame: Frame) {
     for index, char in label.text.char_list() {
       column = label.column + index
       if 0 <= column < @columns and 0 <= label.row < @rows {
-        frame.put(column, label.row, "{char}", @style_over(column, label.row, label.color))
+        var style = @style_over(column, label.row, label.color)
+        if label.fill is some(fill) { style.background = fill.color() }
+        frame.put(column, label.row, "{char}", style)
       }
     }
   }
@@ -152,7 +154,7 @@ fn Picture.style_over(self, column: Int, row: Int, color: Rgb) -> Style {
   (top, bottom) = @halves(column, row)
   background = top.mix(bottom, 0.5)
   brightest = max(background.red, max(background.green, background.blue))
-  dimmed = if brightest > 125.0 { background * (125.0 / brightest) } else { background }
+  dimmed = if brightest > 150.0 { background * (150.0 / brightest) } else { background }
   Style { color: color.color(), background: dimmed.color(), bold: true }
 }
 

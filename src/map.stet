@@ -1,0 +1,159 @@
+// The map. It's drawn from the player's Senses, so it can't show air that hasn't been felt.
+import extra/tui { Frame }
+import ./app { Zoom }
+import ./course { Course, point_count, zone_radius }
+import ./geometry { Vec, along, compass_point, distance, origin, vec }
+import ./glide { Range }
+import ./glider { Airspeed }
+import ./land { Land }
+import ./palette { black, climb_color, course_color, gray, range_color, white }
+import ./picture { Picture, Rgb, rgb }
+import ./pilot { Rival }
+import ./race { Race }
+import ./senses { Mark, Senses }
+import ./signs { Circler, Cloud }
+
+// Five minutes.
+pub const trail_ticks = 1200
+
+const arrows = ["↑", "↗", "→", "↘", "↓", "↙", "←", "↖"]
+
+pub fn arrow(heading: F64) -> Str { arrows[compass_point(heading)] }
+
+pub fn draw_flight(edit frame: Frame, race: Race, senses: Senses, cruise: Airspeed, zoom: Zoom) {
+  range = senses.glide(cruise).range(senses.position, senses.altimeter)
+  var picture = framed(frame, zoom, senses.position, senses.progress.course, range)
+  draw_ground(edit picture, race.sky.land)
+  draw_range(edit picture, range)
+  for cloud in senses.signs.clouds { draw_cloud(edit picture, cloud) }
+  draw_route(edit picture, senses, cruise)
+  draw_points(edit picture, senses.progress.course, senses.progress.reached)
+  draw_trail(edit picture, senses.trail)
+  draw_nose(edit picture, senses)
+  for flock in senses.signs.birds { draw_birds(edit picture, flock, senses.time) }
+  for entry in race.entries {
+    position = entry.flight.glider.position
+    if distance(position, senses.position) <= signs.glider_sight and not entry.flight.is_over() {
+      draw_rival(edit picture, entry.rival, position)
+    }
+  }
+
+  draw_player(edit picture, senses.position, senses.heading)
+  picture.draw(edit frame)
+  draw_scale(edit frame, picture)
+}
+
+pub fn draw_player(edit picture: Picture, position: Vec, heading: F64) {
+  picture.label(position, arrow(heading), white, rgb(215, 30, 60))
+}
+
+pub fn draw_rival(edit picture: Picture, rival: Rival, position: Vec) {
+  picture.label(position, rival.title.first_bytes(1), black, palette.pilot_color(rival))
+}
+
+pub fn framed(frame: Frame, zoom: Zoom, position: Vec, course: Course, range: Range) -> Picture {
+  match zoom {
+    :close => Picture.new(frame, position, 2200.0)
+    :near => Picture.new(frame, position, 5600.0)
+    :course => {
+      var low = origin, high = origin
+      for point in course.points {
+        low = vec(min(low.x, point.x), min(low.y, point.y))
+        high = vec(max(high.x, point.x), max(high.y, point.y))
+      }
+
+      Picture.new(frame, (low + high) / 2, max(high.x - low.x, high.y - low.y) + 2400.0)
+    }
+    :range => {
+      // The scale changes in steps, so that the ground holds still as the range shrinks.
+      farthest = distance(position, range.center) + range.radius
+      Picture.new(frame, position, ((farthest / 3000.0).floor() + 1.0) * 6400.0)
+    }
+  }
+}
+
+pub fn draw_ground(edit picture: Picture, land: Land) {
+  // From far away the fields blur together, where they would otherwise be a speckle.
+  blur = min(picture.pixel_side / 900.0, 0.7)
+  meadow = palette.ground_color(:meadow)
+  picture.paint((place, _) => palette.ground_color(land.ground_at(place)).mix(meadow, blur))
+}
+
+fn draw_range(edit picture: Picture, range: Range) {
+  if range.radius == 0.0 { return }
+  picture.paint((place, color) => if range.has(place) { color } else { color.mix(black, 0.5) })
+  picture.ring(range.center, range.radius, range_color)
+}
+
+// A cloud is a few puffs. A young one is small and bright, and an old one wide and gray.
+pub fn draw_cloud(edit picture: Picture, cloud: Cloud) {
+  (color, opacity) = match cloud.look {
+    :young => (white, 1.0)
+    :mature => (rgb(170, 176, 186), 0.9)
+    :fading => (rgb(120, 126, 138), 0.4)
+  }
+
+  picture.disk(cloud.position, cloud.radius * 0.75, color, opacity)
+  for puff in 0..3 {
+    heading = cloud.position.x + F64(puff) * 2.0
+    picture.disk(
+      cloud.position + along(heading) * (cloud.radius * 0.55),
+      cloud.radius * 0.45,
+      color,
+      opacity,
+    )
+  }
+}
+
+pub fn draw_birds(edit picture: Picture, flock: Circler, time: F64) {
+  for bird in 0..3 {
+    place =
+      flock.position + along(time / 3.0 + F64(bird) * 2.1) * max(90.0, picture.pixel_side * 1.2)
+    is_flapping = (geometry.whole(time / 2.0) + bird) % 3 == 0
+    picture.label(place, if is_flapping { "^" } else { "v" }, rgb(255, 225, 170))
+  }
+}
+
+// The rest of the course, in the range's color for as far as the glide goes.
+fn draw_route(edit picture: Picture, senses: Senses, cruise: Airspeed) {
+  legs = senses.progress.legs_from(senses.position)
+  var from = senses.position
+  var glide_left = senses.glide(cruise).distance_along(legs, senses.altimeter)
+  for leg in legs {
+    covered = glide_left.clamp(0.0, leg.length())
+    glide_end = from + leg.normalize_or_zero() * covered
+    if covered < leg.length() { picture.line(glide_end, from + leg, course_color, 4) }
+    if covered > 0.0 { picture.line(from, glide_end, range_color, 4) }
+    glide_left -= leg.length()
+    from = from + leg
+  }
+}
+
+pub fn draw_points(edit picture: Picture, course: Course, reached: Int) {
+  for index, point in course.points {
+    color = if index == reached { course_color } else { gray }
+    picture.ring(point, zone_radius, color)
+    picture.label(point, if index == point_count - 1 { "H" } else { "{index + 1}" }, color)
+  }
+}
+
+pub fn mark_color(mark: Mark) -> Rgb {
+  if mark.climb is some(climb) { climb_color(climb) } else { gray }
+}
+
+pub fn draw_trail(edit picture: Picture, trail: [Mark]) {
+  for mark in trail { picture.dot(mark.position, mark_color(mark)) }
+}
+
+// A short line shows the way that the glider is going over the ground.
+fn draw_nose(edit picture: Picture, senses: Senses) {
+  velocity = along(senses.heading) * glider.meters_per_second(senses.airspeed) + senses.wind
+  tip = senses.position + velocity.normalize_or_zero() * (4.0 * picture.pixel_side)
+  picture.line(senses.position, tip, white)
+}
+
+pub fn draw_scale(edit frame: Frame, picture: Picture) {
+  kilometers = if picture.pixel_side > 260.0 { 5 } else { 1 }
+  columns = geometry.whole(F64(kilometers) * 1000.0 / picture.pixel_side)
+  frame.put(0, frame.rows - 1, "{"━".repeat(columns)} {kilometers} km ", palette.ink(gray))
+}

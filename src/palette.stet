@@ -1,0 +1,58 @@
+// The game's colors. The ground is kept dark, so that the trail and the clouds stand out on it.
+import extra/tui { Style }
+import ./land { Ground }
+import ./picture { Rgb, rgb }
+import ./pilot { Rival }
+
+pub const white = rgb(255, 255, 255)
+pub const black = rgb(0, 0, 0)
+pub const gray = rgb(150, 158, 168)
+pub const panel = rgb(20, 24, 32)
+pub const course_color = rgb(255, 140, 235)
+pub const range_color = rgb(110, 230, 255)
+
+pub table ground_color(ground: Ground) -> Rgb {
+  :wheat  => rgb(122, 112, 52)
+  :plowed => rgb(112, 88, 52)
+  :meadow => rgb(62, 96, 52)
+  :forest => rgb(28, 62, 40)
+  :lake   => rgb(36, 70, 116)
+}
+
+// The player is none.
+pub fn pilot_color(rival: Rival?) -> Rgb {
+  match rival {
+    none => white
+    some(:ines) => rgb(255, 160, 150)
+    some(:mabel) => rgb(205, 175, 255)
+    some(:otto) => rgb(150, 255, 205)
+  }
+}
+
+// From strong sink to a strong climb, in meters a second.
+pub const climb_scale: [(F64, Rgb); 7] = [
+  (-3.5, rgb(60, 110, 255)),
+  (-1.5, rgb(120, 165, 230)),
+  (-0.3, rgb(120, 210, 190)),
+  (0.5, rgb(90, 230, 90)),
+  (1.5, rgb(250, 240, 70)),
+  (2.5, rgb(255, 155, 40)),
+  (3.5, rgb(255, 60, 60)),
+]
+
+pub fn climb_color(climb: F64) -> Rgb {
+  var color = climb_scale[0].1
+  for i in 1..climb_scale.size {
+    (low, high) = (climb_scale[i - 1].0, climb_scale[i].0)
+    color = color.mix(climb_scale[i].1, (climb - low) / (high - low))
+  }
+
+  color
+}
+
+// For text on the panel's background.
+pub fn ink(color: Rgb, bold: Bool = false) -> Style {
+  Style { color: color.color(), background: panel.color(), bold }
+}
+
+expect climb_color(-9.0) == rgb(60, 110, 255) and climb_color(1.5) == rgb(250, 240, 70)
