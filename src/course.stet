@@ -27,6 +27,10 @@ pub fn point_name(index: Int) -> Text {
   if index == point_count - 1 { "home" } else { "point {index + 1}" }
 }
 
+pub fn point_initial(index: Int) -> Text {
+  if index == point_count - 1 { "H" } else { "{index + 1}" }
+}
+
 // How far one glider has got.
 pub type Progress {
   pub readonly course: Course,

@@ -1,7 +1,7 @@
 // The map. It's drawn from the player's Senses, so it can't show air that hasn't been felt.
 import extra/tui { Frame }
 import ./app { Zoom }
-import ./course { Course, point_count, zone_radius }
+import ./course { Course, point_initial, zone_radius }
 import ./geometry { Vec, along, compass_point, distance, origin, vec }
 import ./glide { Range }
 import ./glider { Airspeed }
@@ -133,7 +133,7 @@ pub fn draw_points(edit picture: Picture, course: Course, reached: Int) {
   for index, point in course.points {
     color = if index == reached { course_color } else { gray }
     picture.ring(point, zone_radius, color)
-    picture.label(point, if index == point_count - 1 { "H" } else { "{index + 1}" }, color)
+    picture.label(point, point_initial(index), color)
   }
 }
 

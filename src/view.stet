@@ -1,7 +1,11 @@
 // What the screen shows, and what each key does.
 import extra/term_ui as ui
+import extra/tui { Frame, Run }
 import ./app { App, Pace }
+import ./format
 import ./map
+import ./palette { range_color, white }
+import ./panel { run }
 
 // This runs again after every key or timer, so change the state only inside a handler, such as
 // `if ui.is_pressed(…)` or `if ui.every(…)`.
@@ -9,10 +13,63 @@ pub fn show(edit app: App) {
   flying_keys(edit app)
   clock_keys(edit app)
   if ui.is_pressed(:char('q')) { ui.quit() }
-  ui.canvas((edit frame) => {
-    senses = app.race.player_senses(map.trail_ticks)
-    map.draw_flight(edit frame, app.race, senses, app.helm.cruise, app.zoom)
+  cockpit(app)
+}
+
+fn cockpit(app: App) {
+  senses = app.race.player_senses(map.trail_ticks)
+  ui.canvas(height: :fixed(1), (edit frame) => {
+    title = " Day {app.race.day}  {format.clock(app.race.tick).pad_start(5)}  "
+    state = if app.is_paused { "  paused " } else { "{app.pace.title.pad_start(8)} " }
+    bar = panel.course_bar(
+      senses,
+      app.helm,
+      frame.columns - title.char_count() - state.char_count(),
+    )
+    panel.clear(edit frame)
+    frame.put_row(0, 0, [run(title, white)] + bar + [run(state, white)])
   })
+
+  beside_map(
+    (edit frame) => map.draw_flight(edit frame, app.race, senses, app.helm.cruise, app.zoom),
+    () => {
+      ui.canvas(
+        height: :fixed(panel.instrument_rows),
+        (edit frame) => panel.draw_instruments(edit frame, senses, app.helm),
+      )
+      ui.canvas((edit frame) => panel.draw_scope(edit frame, senses))
+      rows(panel.standing_rows(app.race.standings()))
+    },
+  )
+
+  rows([
+    [run(panel.advice(senses, app.helm), white)],
+    key_list([
+      ("←→", "bank"),
+      ("Space", if app.helm.has_released { "circle" } else { "let go" }),
+      ("Enter", "go"),
+      ("↑↓", "speed"),
+      ("z", "zoom"),
+      ("1-4", "pace"),
+      ("p", "pause"),
+      ("q", "quit"),
+    ]),
+  ])
+}
+
+fn beside_map(draw_map: fn(edit Frame), side: fn()) {
+  ui.with_size((columns, _) => ui.row(() => {
+    ui.canvas(draw_map)
+    ui.column(width: :fixed((columns * 3 / 10).clamp(28, 46)), side)
+  }))
+}
+
+fn rows(lines: [List<Run>]) {
+  ui.canvas(height: :fixed(lines.size), (edit frame) => panel.put_rows(edit frame, lines))
+}
+
+fn key_list(keys: [(Str, Str)]) -> List<Run> {
+  keys.flat_map(((key, action)) => [run(key, range_color), run(" {action}  ")])
 }
 
 fn flying_keys(edit app: App) {

@@ -65,3 +65,21 @@ test "the course view shows every point" {
   screen = game.screen()
   expect ["2", "3", "H"].all(name => screen.contains(name))
 }
+
+test "the gauge stays at nothing for a moment after takeoff" {
+  var game = start(1)
+  game.skip(10)
+  expect game.screen().contains("Climb  +0.0") and game.screen().contains("Height 10 m")
+  game.skip(1)
+  expect game.screen().contains("Climb  +5.")
+}
+
+test "the instruments follow the keys" {
+  var game = start(1)
+  game.skip(600)
+  expect game.screen().contains("behind the tug") and game.screen().contains("m short of home")
+  game.press(" ")
+  expect game.screen().contains("for point 1")
+  game.press(" {up}")
+  expect game.screen().contains("circling") and game.screen().contains("cruise 120")
+}

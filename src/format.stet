@@ -1,0 +1,31 @@
+// How quantities are written on the screen.
+import ./geometry { whole }
+import ./glider { ticks_per_second }
+import ./pilot { Rival }
+import ./race { Outcome }
+
+pub fn clock(ticks: Int) -> Text {
+  seconds = ticks / ticks_per_second
+  "{seconds / 60}:{(seconds % 60).zero_pad(2)}"
+}
+
+pub fn kilometers(meters: F64) -> Text { "{(meters / 1000.0).to_fixed(1)} km" }
+
+pub fn rate(climb: F64) -> Text {
+  tenths = whole(climb * 10.0)
+  "{if tenths < 0 { "-" } else { "+" }}{tenths.abs() / 10}.{tenths.abs() % 10}"
+}
+
+pub fn pilot_name(rival: Rival?) -> Str { rival?.title else "You" }
+
+pub fn outcome(state: Outcome) -> Text {
+  match state {
+    :finished(ticks) => "home in {clock(ticks)}"
+    :flying(left) => "{kilometers(left)} to go"
+    :landed(left) => "down {kilometers(left)} out"
+  }
+}
+
+expect clock(4 * 605 + 3) == "10:05"
+expect rate(-0.04) == "+0.0" and rate(-1.26) == "-1.3" and rate(0.5) == "+0.5"
+expect outcome(:landed(12_340.0)) == "down 12.3 km out"

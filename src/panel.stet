@@ -1,0 +1,186 @@
+// The instruments. Like the map, they're drawn from the player's Senses.
+import extra/tui { Frame, Run }
+import ./course { point_name }
+import ./format
+import ./geometry { Vec, heading_of, origin, whole }
+import ./helm { Helm }
+import ./map
+import ./palette { climb_color, course_color, gray, ink, range_color, white }
+import ./picture { Picture, Rgb, rgb }
+import ./race { Standing }
+import ./senses { Mark, Senses }
+
+pub const instrument_rows = 7
+
+// A circle and a half.
+pub const scope_ticks = 140
+
+const unlit = rgb(62, 68, 82)
+
+pub fn run(text: Str, color: Rgb = gray, bold: Bool = false) -> Run {
+  Run { text, style: ink(color, bold) }
+}
+
+pub fn clear(edit frame: Frame) {
+  for row in 0..frame.rows { frame.put(0, row, " ".repeat(frame.columns), ink(gray)) }
+}
+
+pub fn put_rows(edit frame: Frame, rows: [List<Run>]) {
+  clear(edit frame)
+  for index, runs in rows { frame.put_row(1, index, runs) }
+}
+
+pub fn draw_instruments(edit frame: Frame, senses: Senses, helm: Helm) {
+  wind_speed = whole(senses.wind.length() * 3.6)
+  put_rows(edit frame, [
+    [
+      run("Climb  "),
+      run(format.rate(senses.gauge), climb_color(senses.gauge), true),
+      run("  average "),
+      run(format.rate(senses.average), climb_color(senses.average)),
+    ],
+    needle(senses.gauge, frame.columns - 2),
+    [
+      run("Height "),
+      run("{senses.altimeter} m".pad_end(7), white, true),
+      run("clouds {senses.cloud_base}"),
+    ],
+    [run("Speed  "), run("{senses.airspeed}".pad_end(7), white), run("cruise {helm.cruise}")],
+    [run("Steer  ")] + steering(senses, helm),
+    [run("Wind   "), run("{map.arrow(heading_of(senses.wind))} {wind_speed} km/h", white)],
+    [run("Glide  "), final_glide(senses, helm)],
+  ])
+}
+
+// A bar that grows from a mark at zero, left for sink and right for lift, up to 5 m/s.
+pub fn needle(climb: F64, columns: Int) -> List<Run> {
+  half = max((columns - 1) / 2, 1)
+  reading = whole(climb / 5.0 * F64(half))
+  List.filled_by(half * 2 + 1, column => {
+    step = column - half
+    is_lit = 0 < step <= reading or reading <= step < 0
+    if step == 0 {
+      run("┃", white)
+    } else if is_lit {
+      run("█", climb_color(F64(step) * 5.0 / F64(half)))
+    } else {
+      run("─", unlit)
+    }
+  })
+}
+
+fn steering(senses: Senses, helm: Helm) -> List<Run> {
+  if not helm.has_released { return [run("behind the tug", white)] }
+  bank = helm.bank else return [run("for {point_name(senses.progress.reached)}", course_color)]
+  marks = List.filled_by(7, index => {
+    step = index - 3
+    is_lit = if step == 0 { bank == 0 } else { 0 < step <= bank or bank <= step < 0 }
+    run(
+      if step < 0 { "◀" } else if step > 0 { "▶" } else { "━" },
+      if is_lit { white } else { unlit },
+    )
+  })
+
+  marks + [run(" {["level", "gentle", "circling", "steep"][bank.abs()]}", white)]
+}
+
+fn final_glide(senses: Senses, helm: Helm) -> Run {
+  spare = whole((senses.spare_height(helm.cruise) / 10.0).floor()) * 10
+  if spare >= 0 {
+    run("home, {spare} m spare", range_color, true)
+  } else {
+    run("{-spare} m short of home", white)
+  }
+}
+
+// The course as a bar: what's been flown, what's in gliding range, and what's beyond.
+pub fn course_bar(senses: Senses, helm: Helm, columns: Int) -> List<Run> {
+  whole_legs = course.Progress.new(senses.progress.course).legs_from(origin)
+  length = senses.progress.course.length()
+  legs = senses.progress.legs_from(senses.position)
+  flown = length - senses.progress.distance_left(senses.position)
+  in_range = flown + senses.glide(helm.cruise).distance_along(legs, senses.altimeter)
+  var bar = List.filled_by(max(columns, 1), column => {
+    end = length * F64(column + 1) / F64(max(columns, 1))
+    if end <= flown {
+      run("━", white)
+    } else if end <= in_range + 1.0 {
+      run("━", range_color)
+    } else {
+      run("─", unlit)
+    }
+  })
+
+  var along = 0.0
+  for index, leg in whole_legs {
+    along += leg.length()
+    column = (along / length * F64(bar.size) - 0.5).to_int_clamped(0, bar.size - 1)
+    color = if index == senses.progress.reached { course_color } else { gray }
+    bar[column] = run(course.point_initial(index), color, true)
+  }
+
+  bar
+}
+
+// A close view of the last circles, for centering by.
+pub fn draw_scope(edit frame: Frame, senses: Senses) {
+  trail = senses.trail.last_items(scope_ticks)
+  var picture = Picture.new(frame, scope_center(trail, senses), 300.0)
+  picture.paint((_, _) => rgb(8, 10, 16))
+  for mark in trail {
+    picture.disk(mark.aligned(senses.wind), 10.0, map.mark_color(mark) * 0.45, 0.5)
+  }
+
+  for mark in trail { picture.dot(mark.aligned(senses.wind), map.mark_color(mark)) }
+  map.draw_player(edit picture, senses.position, senses.heading)
+  picture.draw(edit frame)
+}
+
+// The middle of the last circle, so that the circle holds still, but never far from the glider.
+fn scope_center(trail: [Mark], senses: Senses) -> Vec {
+  circle = trail.last_items(84)
+  var offset = origin
+  for mark in circle {
+    offset = offset + (mark.aligned(senses.wind) - senses.position) / F64(circle.size)
+  }
+
+  senses.position + offset.normalize_or_zero() * min(offset.length(), 90.0)
+}
+
+pub fn standing_rows(standings: [Standing]) -> List<List<Run>> {
+  List.filled_by(standings.size, index => {
+    standing = standings[index]
+    color = palette.pilot_color(standing.rival)
+    [
+      run("{index + 1} "),
+      run(format.pilot_name(standing.rival).pad_end(6), color, standing.rival is none),
+      run(format.outcome(standing.outcome), if standing.rival is none { white } else { gray }),
+    ]
+  })
+}
+
+// One line on what matters most just now.
+pub fn advice(senses: Senses, helm: Helm) -> Text {
+  if senses.stage is :towed {
+    if senses.altimeter < 300.0 {
+      return "On tow. Wait for some height, then Space drops the line."
+    }
+
+    return "The tug climbs slower as it goes, and the clock is running. Space lets go."
+  }
+
+  is_circling = (helm.bank else 0).abs() >= 2
+  if senses.spare_height(helm.cruise) >= 0.0 {
+    "Home is in range. Enter goes for it, and ↑ trades spare height for speed."
+  } else if is_circling and senses.altimeter > senses.cloud_base - 120.0 {
+    "The lift ends at the clouds. Enter heads on."
+  } else if is_circling {
+    "Space levels, Space again circles: edge toward the warmest part of the trail."
+  } else if senses.gauge > 0.3 {
+    "Lift! Space starts a circle."
+  } else if senses.altimeter < 300.0 {
+    "You're low. ↓ slows you down and stretches the glide. Take any lift you find."
+  } else {
+    "Look for lift under birds, and upwind of small white clouds."
+  }
+}
