@@ -1,0 +1,81 @@
+// What a finished flight did with the air, and what it missed.
+import ./flight { Flight, seconds_at }
+import ./geometry { Vec, distance, heading_of, turn_between, vec }
+import ./glider { ticks_per_second, to_meters }
+import ./sky { Core, Sky, lift_among }
+
+// A thermal counts as missed if it was this near and this good, and wasn't circled in for long.
+const nearby = 900.0
+const good_climb = 1.5
+const seconds_to_use = 30
+
+// The closest that the glider came to a thermal that it missed.
+pub data Miss {
+  tick: Size,
+  center: Vec,
+  distance: F64,
+  is_to_right: Bool,
+  climb: F64,  // what a centered circle would have given
+}
+
+pub data Debrief {
+  release_height: F64,
+  circling_ticks: Size,
+  circling_gain: F64,
+  misses: List<Miss>,  // in the order they were passed
+}
+
+data Encounter { seconds_circled: Int = 0, closest: Miss? = none }
+
+pub fn Debrief.of(flight: Flight, sky: Sky) -> Debrief {
+  last_towed =
+    flight.track.last_where(fix => fix.glider.stage is :towed) else panic("a flight starts on tow")
+  circling = flight.track.filter(fix => fix.glider.is_circling())
+  var circling_gain = 0.0
+  for fix in circling { circling_gain += fix.climb * glider.tick_seconds }
+  Debrief {
+    release_height: to_meters(last_towed.glider.height),
+    circling_ticks: circling.size,
+    circling_gain,
+    misses: find_misses(flight, sky),
+  }
+}
+
+fn find_misses(flight: Flight, sky: Sky) -> List<Miss> {
+  // A thermal is known by its start, which is drawn at random for each block of fields.
+  var encounters = Map<u64, Encounter>()
+  for tick in 0..=flight.ticks() by ticks_per_second {
+    plane = flight.track[tick].glider
+    height = to_meters(plane.height)
+    for thermal in sky.thermals_near(plane.position, nearby, height, seconds_at(tick)) {
+      core = sky.core_of(thermal, height, seconds_at(tick))
+      gap = distance(plane.position, core.center)
+      edit encounter = encounters.get_or_insert(thermal.start.bits(), Encounter {})
+      if plane.is_circling() and gap < core.radius { encounter.seconds_circled += 1 }
+
+      // Just under the clouds there's little left to gain.
+      is_worth_it = climb_in(core) >= good_climb and height < sky.cloud_base - 250.0
+      if is_worth_it and gap < (encounter.closest?.distance else F64.infinity()) {
+        is_to_right = turn_between(plane.heading, heading_of(core.center - plane.position)) > 0.0
+        encounter.closest = Miss {
+          tick,
+          center: core.center,
+          distance: gap,
+          is_to_right,
+          climb: climb_in(core),
+        }
+      }
+    }
+  }
+
+  encounters.values()
+    .filter(encounter => encounter.seconds_circled < seconds_to_use)
+    .filter_map(encounter => encounter.closest)
+    .sorted_by(miss => miss.tick)
+}
+
+fn climb_in(core: Core) -> F64 {
+  circle_radius = 68.0
+  sink = glider.sink_rate(glider.circling_speed, glider.pull_of(2))
+  lift_among([core], core.center + vec(circle_radius, 0.0)) - to_meters(sink)
+}
