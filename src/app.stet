@@ -1,6 +1,8 @@
 // The state of the game. This module knows nothing about the screen.
+import ./debrief { Debrief }
 import ./helm { Helm }
 import ./race { Race }
+import ./replay { Replay }
 
 // How fast the race runs. A tick is a quarter of a second.
 pub table Pace | title: Str | beat: Duration | ticks: Int {
@@ -23,16 +25,25 @@ pub data App {
   pace: Pace = :usual,
   zoom: Zoom = :near,
   is_paused: Bool = false,
+  replay: Replay? = none,  // there's none until the player's flight is over
 }
 
 pub fn App.new(day: Int) -> App { App { race: Race.new(day) } }
 
 pub fn App.next_zoom(edit self) { @zoom = Zoom.all[(Int(@zoom) + 1) % Zoom.all.size] }
 
-// Moves the race on by one beat of its pace.
+// Moves the race or the replay on by one beat of its pace.
 pub fn App.beat(edit self) {
+  if edit @replay is some(replay) { return replay.seek(@pace.ticks) }
   for _ in 0..@pace.ticks {
-    point = @race.player.progress.next_point() else break
+    point = @race.player.progress.next_point() else panic("the flight would be over")
     @race.advance(@helm.controls(point))
+    if @race.player.is_over() { return @end_flight() }
   }
+}
+
+fn App.end_flight(edit self) {
+  @race.run_out()
+  @replay = Replay.new(Debrief.of(@race.player, @race.sky), @race.player.ticks())
+  @pace = :rushed
 }

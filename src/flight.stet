@@ -8,8 +8,9 @@ import ./senses { Mark, Senses }
 import ./signs { Circler }
 import ./sky { Sky }
 
-// The glider after a tick, and how fast it climbed during that tick, in meters a second.
-pub data Fix { glider: Glider, climb: F64 }
+// The glider after a tick, how fast it climbed during that tick, in meters a second, and how many
+// points it had reached.
+pub data Fix { glider: Glider, climb: F64, reached: Size }
 
 pub type Flight {
   pub readonly glider: Glider,
@@ -21,7 +22,7 @@ pub type Flight {
 
 pub fn Flight.new(course: Course, heading: F64) -> Flight {
   glider = Glider.on_tow(origin, heading)
-  Flight { glider, progress: Progress.new(course), track: [Fix { glider, climb: 0.0 }] }
+  Flight { glider, progress: Progress.new(course), track: [Fix { glider, climb: 0.0, reached: 0 }] }
 }
 
 pub fn Flight.is_over(self) -> Bool { @progress.is_finished() or @glider.stage is :landed }
@@ -43,7 +44,7 @@ pub fn Flight.advance(edit self, sky: Sky, controls: Controls) {
   climb = (@glider.height - height_before) * ticks_per_second
   @gauge.feel(climb)
   if @glider.stage is :free { @progress.visit(@glider.position) }
-  @track.push(Fix { glider: @glider, climb: to_meters(climb) })
+  @track.push(Fix { glider: @glider, climb: to_meters(climb), reached: @progress.reached })
 }
 
 // Where the glider was at a tick, or where its flight ended if that was earlier.

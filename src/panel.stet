@@ -125,7 +125,7 @@ pub fn course_bar(senses: Senses, helm: Helm, columns: Int) -> List<Run> {
 // A close view of the last circles, for centering by.
 pub fn draw_scope(edit frame: Frame, senses: Senses) {
   trail = senses.trail.last_items(scope_ticks)
-  var picture = Picture.new(frame, scope_center(trail, senses), 300.0)
+  var picture = Picture.new(frame, scope_center(trail, senses.position, senses.wind), 300.0)
   picture.paint((_, _) => rgb(8, 10, 16))
   for mark in trail {
     picture.disk(mark.aligned(senses.wind), 10.0, map.mark_color(mark) * 0.45, 0.5)
@@ -137,14 +137,14 @@ pub fn draw_scope(edit frame: Frame, senses: Senses) {
 }
 
 // The middle of the last circle, so that the circle holds still, but never far from the glider.
-fn scope_center(trail: [Mark], senses: Senses) -> Vec {
+pub fn scope_center(trail: [Mark], position: Vec, wind: Vec) -> Vec {
   circle = trail.last_items(84)
   var offset = origin
   for mark in circle {
-    offset = offset + (mark.aligned(senses.wind) - senses.position) / F64(circle.size)
+    offset = offset + (mark.aligned(wind) - position) / F64(circle.size)
   }
 
-  senses.position + offset.normalize_or_zero() * min(offset.length(), 90.0)
+  position + offset.normalize_or_zero() * min(offset.length(), 90.0)
 }
 
 pub fn standing_rows(standings: [Standing]) -> List<List<Run>> {

@@ -3,24 +3,27 @@ import extra/term_ui as ui
 import extra/tui { Frame, Run }
 import ./app { App, Pace }
 import ./format
+import ./glider
+import ./hindsight
 import ./map
 import ./palette { range_color, white }
 import ./panel { run }
+import ./replay { Replay }
 
 // This runs again after every key or timer, so change the state only inside a handler, such as
 // `if ui.is_pressed(…)` or `if ui.every(…)`.
 pub fn show(edit app: App) {
-  flying_keys(edit app)
   clock_keys(edit app)
   if ui.is_pressed(:char('q')) { ui.quit() }
-  cockpit(app)
+  if app.replay is none { flying_keys(edit app) } else { replay_keys(edit app) }
+  if app.replay is some(replay) { replay_screen(app, replay) } else { cockpit(app) }
 }
 
 fn cockpit(app: App) {
   senses = app.race.player_senses(map.trail_ticks)
   ui.canvas(height: :fixed(1), (edit frame) => {
     title = " Day {app.race.day}  {format.clock(app.race.tick).pad_start(5)}  "
-    state = if app.is_paused { "  paused " } else { "{app.pace.title.pad_start(8)} " }
+    state = pace_text(app).pad_start(7) + " "
     bar = panel.course_bar(
       senses,
       app.helm,
@@ -57,6 +60,40 @@ fn cockpit(app: App) {
   ])
 }
 
+fn replay_screen(app: App, replay: Replay) {
+  ui.canvas(
+    height: :percent(17),
+    (edit frame) => hindsight.draw_barogram(edit frame, app.race, replay),
+  )
+  beside_map(
+    (edit frame) => hindsight.draw_map(edit frame, app.race, replay, app.zoom),
+    () => {
+      rows(
+        [[run("Replay of day {app.race.day}  {pace_text(app)}", white, true)]]
+          + hindsight.readings(app.race, replay)
+      )
+      ui.canvas((edit frame) => hindsight.draw_scope(edit frame, app.race, replay))
+      rows(panel.standing_rows(app.race.standings()))
+    },
+  )
+
+  rows([
+    hindsight.commentary(replay),
+    key_list([
+      ("←→", "seek"),
+      ("↑↓", "misses"),
+      ("Space", "pause"),
+      ("z", "zoom"),
+      ("1-4", "pace"),
+      ("q", "quit"),
+    ]),
+  ])
+}
+
+fn pace_text(app: App) -> Str {
+  if app.is_paused { "paused" } else { app.pace.title }
+}
+
 fn beside_map(draw_map: fn(edit Frame), side: fn()) {
   ui.with_size((columns, _) => ui.row(() => {
     ui.canvas(draw_map)
@@ -82,6 +119,23 @@ fn flying_keys(edit app: App) {
   if ui.is_pressed(:up) { app.helm.change_cruise(1) }
   if ui.is_pressed(:down) { app.helm.change_cruise(-1) }
   if ui.is_pressed(:enter) { app.helm.go() }
+}
+
+fn replay_keys(edit app: App) {
+  if ui.is_pressed(:char(' ')) { app.is_paused = not app.is_paused }
+  edit replay = app.replay else return
+  half_minute = 30 * glider.ticks_per_second
+  if ui.is_pressed(:left) { replay.seek(-half_minute) }
+  if ui.is_pressed(:right) { replay.seek(half_minute) }
+  if ui.is_pressed(:up) {
+    replay.to_previous_miss()
+    app.is_paused = true
+  }
+
+  if ui.is_pressed(:down) {
+    replay.to_next_miss()
+    app.is_paused = true
+  }
 }
 
 fn clock_keys(edit app: App) {

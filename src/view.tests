@@ -2,6 +2,7 @@
 
 const left = "\x1b[D"
 const up = "\x1b[A"
+const down = "\x1b[B"
 
 type Game { app: App, session: ui.Session }
 
@@ -82,4 +83,39 @@ test "the instruments follow the keys" {
   expect game.screen().contains("for point 1")
   game.press(" {up}")
   expect game.screen().contains("circling") and game.screen().contains("cruise 120")
+}
+
+// Tows for 150 seconds, and then glides along the course until it lands.
+fn landed(day: Int) -> Game {
+  var game = start(day)
+  game.skip(600)
+  game.press(" ")
+  while game.app.replay is none { game.app.beat() }
+  game
+}
+
+test "the replay follows the flight, and steps through the misses" {
+  var game = landed(7)
+  expect game.screen().contains("Time   0:00 of") and game.screen().contains("You   down")
+  misses = game.app.replay?.debrief.misses else panic("the flight is over")
+  expect misses.size >= 2
+  for miss in misses {
+    game.press(down)
+    expect game.screen().contains("Missed at {format.clock(miss.tick)}")
+    expect game.screen().contains(" missed ") and game.screen().contains("paused")
+  }
+
+  game.press(up)
+  expect game.app.replay?.tick == misses[misses.size - 2].tick
+}
+
+test "the replay stops at both ends, and doesn't change the race" {
+  var game = landed(7)
+  standings = game.app.race.standings()
+  game.press(left)
+  expect game.app.replay?.tick == 0
+  game.skip(9000)
+  expect game.app.replay?.tick == game.app.race.player.ticks()
+    and game.screen().contains("Height 0 m")
+  expect game.app.race.standings() == standings
 }

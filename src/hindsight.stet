@@ -1,0 +1,153 @@
+// The pictures of the replay, which are the only ones that show the air itself.
+import extra/tui { Frame, Run }
+import ./app { Zoom }
+import ./debrief { Miss }
+import ./flight { seconds_at }
+import ./format
+import ./gauge
+import ./geometry { Vec, distance, origin, vec, whole }
+import ./glide { Glide }
+import ./glider { to_meters }
+import ./lookout { look_around }
+import ./map
+import ./palette { black, climb_color, gray, white }
+import ./panel { run }
+import ./picture { Picture, Rgb, rgb }
+import ./race { Race }
+import ./replay { Replay }
+import ./sky { Sky, lift_among }
+
+const miss_color = rgb(255, 215, 90)
+
+pub fn draw_map(edit frame: Frame, race: Race, replay: Replay, zoom: Zoom) {
+  fix = race.player.fix_at(replay.tick)
+  (position, height, time) =
+    (fix.glider.position, to_meters(fix.glider.height), seconds_at(replay.tick))
+  glide = Glide { wind: race.sky.wind, airspeed: fix.glider.airspeed, cruise: fix.glider.airspeed }
+  course = race.player.progress.course
+  var picture = map.framed(frame, zoom, position, course, glide.range(position, height))
+  map.draw_ground(edit picture, race.sky.land)
+  picture.paint((_, color) => color.mix(black, 0.55))
+  signs = look_around(race.sky, position, time, [])
+  for cloud in signs.clouds { map.draw_cloud(edit picture, cloud) }
+  draw_air(edit picture, race.sky, height, time)
+  draw_columns(edit picture, race.sky, height, time)
+  map.draw_points(edit picture, course, fix.reached)
+  for entry in race.entries {
+    color = palette.pilot_color(entry.rival) * 0.7
+    for mark in entry.flight.trail(replay.tick, 240) { picture.dot(mark.position, color) }
+  }
+
+  map.draw_trail(edit picture, race.player.trail(replay.tick, replay.tick))
+  for flock in signs.birds { map.draw_birds(edit picture, flock, time) }
+  for entry in race.entries {
+    map.draw_rival(edit picture, entry.rival, entry.flight.fix_at(replay.tick).glider.position)
+  }
+
+  if replay.current_miss() is some(miss) { draw_miss(edit picture, miss, position) }
+  map.draw_player(edit picture, position, fix.glider.heading)
+  picture.draw(edit frame)
+  map.draw_scale(edit frame, picture)
+}
+
+// The label goes above or below the ring, on the side that's away from the player.
+fn draw_miss(edit picture: Picture, miss: Miss, player: Vec) {
+  radius = 380.0
+  side = if miss.center.y >= player.y { 1.0 } else { -1.0 }
+  offset = vec(-4.0 * picture.pixel_side, side * (radius + 2.0 * picture.pixel_side))
+  picture.ring(miss.center, radius, miss_color)
+  picture.label(miss.center + offset, " missed ", black, miss_color)
+}
+
+// A slice through the air at one height.
+fn draw_air(edit picture: Picture, sky: Sky, height: F64, time: F64) {
+  cores = sky.cores_near(picture.center, picture.reach(), height, time)
+  picture.paint((place, color) => tinted(color, lift_among(cores, place)))
+}
+
+// Lift takes the color that it would give the trail of a circling glider.
+fn tinted(color: Rgb, lift: F64) -> Rgb {
+  if lift < 0.0 { return color.mix(palette.climb_scale[0].1, -lift * 0.55) }
+  color.mix(climb_color(lift - 1.25), lift * 0.7)
+}
+
+// Joins each core to the field that it rose from, which shows how it leans.
+fn draw_columns(edit picture: Picture, sky: Sky, height: F64, time: F64) {
+  for thermal in sky.thermals_near(picture.center, picture.reach(), height, time) {
+    core = sky.core_of(thermal, height, time)
+    if core.strength < 1.0 or distance(thermal.source, core.center) < core.radius { continue }
+    edge = core.center + (thermal.source - core.center).normalize_or_zero() * core.radius
+    picture.line(edge, thermal.source, rgb(230, 170, 90), 2)
+  }
+}
+
+// The last circles, over the air that they were trying to find.
+pub fn draw_scope(edit frame: Frame, race: Race, replay: Replay) {
+  plane = race.player.fix_at(replay.tick).glider
+  trail = race.player.trail(replay.tick, panel.scope_ticks)
+  var picture = Picture.new(frame, panel.scope_center(trail, plane.position, race.sky.wind), 450.0)
+  draw_air(edit picture, race.sky, to_meters(plane.height), seconds_at(replay.tick))
+  picture.paint((_, color) => color * 0.55)
+  for mark in trail { picture.dot(mark.aligned(race.sky.wind), white) }
+  map.draw_player(edit picture, plane.position, plane.heading)
+  picture.draw(edit frame)
+}
+
+// Height against time for the whole flight, with a mark over each miss.
+pub fn draw_barogram(edit frame: Frame, race: Race, replay: Replay) {
+  // This span makes each pixel one unit wide.
+  var picture = Picture.new(frame, origin, F64(max(min(frame.columns, frame.rows * 2), 1)))
+  top = F64(frame.rows) - 0.1
+  left = 0.1 - F64(frame.columns) / 2.0
+  per_tick = -2.0 * left / F64(max(replay.end, 1))
+  now = left + F64(replay.tick) * per_tick
+  picture.paint((place, _) => if place.x - 0.5 <= now { rgb(44, 52, 70) } else { rgb(8, 10, 16) })
+  highest = race.player.track.map(fix => fix.glider.height).max() else panic("a track isn't empty")
+  for tick, fix in race.player.track {
+    share = F64(fix.glider.height) / F64(highest + 100_000)
+    picture.dot(vec(left + F64(tick) * per_tick, top * (2.0 * share - 1.0)), climb_color(fix.climb))
+  }
+
+  for miss in replay.debrief.misses {
+    picture.label(vec(left + F64(miss.tick) * per_tick, top), "▾", miss_color)
+  }
+
+  picture.draw(edit frame)
+}
+
+pub fn readings(race: Race, replay: Replay) -> List<List<Run>> {
+  fix = race.player.fix_at(replay.tick)
+  shown = race.player.fix_at(max(replay.tick - gauge.lag_ticks, 0)).climb
+  [
+    [run("Time   "), run("{format.clock(replay.tick)} of {format.clock(replay.end)}", white)],
+    [run("Height "), run("{whole(to_meters(fix.glider.height))} m", white)],
+    [
+      run("Climb  "),
+      run(format.rate(fix.climb), climb_color(fix.climb), true),
+      run("  gauge "),
+      run(format.rate(shown), climb_color(shown)),
+    ],
+  ]
+}
+
+pub fn commentary(replay: Replay) -> List<Run> {
+  miss = replay.current_miss() else return [
+    run("The air at your height: warm colors rise and blue sinks. ", white),
+    run("▾ marks a miss.", gray),
+  ]
+
+  side = if miss.is_to_right { "right" } else { "left" }
+  place = if miss.distance < 100.0 {
+    "that you flew straight through"
+  } else {
+    "{whole(miss.distance / 10.0) * 10} m to your {side}"
+  }
+
+  [
+    run(
+      "Missed at {format.clock(miss.tick)}: a {format.rate(miss.climb)} m/s climb {place}.",
+      miss_color,
+      true,
+    ),
+  ]
+}
