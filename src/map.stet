@@ -80,7 +80,6 @@ pub fn draw_ground(edit picture: Picture, land: Land) {
 }
 
 fn draw_range(edit picture: Picture, range: Range) {
-  if range.radius == 0.0 { return }
   picture.paint((place, color) => if range.has(place) { color } else { color.mix(black, 0.5) })
   picture.ring(range.center, range.radius, range_color)
 }
@@ -156,4 +155,13 @@ pub fn draw_scale(edit frame: Frame, picture: Picture) {
   kilometers = if picture.pixel_side > 260.0 { 5 } else { 1 }
   columns = geometry.whole(F64(kilometers) * 1000.0 / picture.pixel_side)
   frame.put(0, frame.rows - 1, "{"━".repeat(columns)} {kilometers} km ", palette.ink(gray))
+}
+
+test "a glider that's about to land has none of the ground marked in range" {
+  var frame = Frame.new((20, 10))
+  var picture = Picture.new(frame, origin, 5600.0)
+  picture.paint((_, _) => white)
+  draw_range(edit picture, Range { center: origin, radius: 0.0 })
+  picture.draw(edit frame)
+  expect frame.runs().all(row => row.all(run => run.style.background != white.color()))
 }
