@@ -25,6 +25,8 @@ pub data App {
   pace: Pace = :usual,
   zoom: Zoom = :near,
   is_paused: Bool = false,
+  // The card is the briefing until the flight is over, and then the results. It stops the clock.
+  shows_card: Bool = true,
   replay: Replay? = none,  // there's none until the player's flight is over
 }
 
@@ -46,4 +48,5 @@ fn App.end_flight(edit self) {
   @race.run_out()
   @replay = Replay.new(Debrief.of(@race.player, @race.sky), @race.player.ticks())
   @pace = :rushed
+  @shows_card = true
 }

@@ -109,7 +109,7 @@ pub fn draw_birds(edit picture: Picture, flock: Circler, time: F64) {
     place =
       flock.position + along(time / 3.0 + F64(bird) * 2.1) * max(90.0, picture.pixel_side * 1.2)
     is_flapping = (geometry.whole(time / 2.0) + bird) % 3 == 0
-    picture.label(place, if is_flapping { "^" } else { "v" }, rgb(255, 225, 170))
+    picture.label(place, if is_flapping { "^" } else { "v" }, palette.bird_color)
   }
 }
 

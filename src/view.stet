@@ -2,6 +2,7 @@
 import extra/term_ui as ui
 import extra/tui { Frame, Run }
 import ./app { App, Pace }
+import ./cards
 import ./format
 import ./glider
 import ./hindsight
@@ -13,16 +14,45 @@ import ./replay { Replay }
 // This runs again after every key or timer, so change the state only inside a handler, such as
 // `if ui.is_pressed(…)` or `if ui.every(…)`.
 pub fn show(edit app: App) {
-  clock_keys(edit app)
   if ui.is_pressed(:char('q')) { ui.quit() }
-  if app.replay is none { flying_keys(edit app) } else { replay_keys(edit app) }
-  if app.replay is some(replay) { replay_screen(app, replay) } else { cockpit(app) }
+  if app.shows_card {
+    card_keys(edit app)
+  } else {
+    clock_keys(edit app)
+    if app.replay is none { flying_keys(edit app) } else { replay_keys(edit app) }
+  }
+
+  // The results go over the last view from the cockpit, so as not to spoil the replay.
+  if not app.shows_card and app.replay is some(replay) {
+    replay_screen(app, replay)
+  } else {
+    cockpit(app)
+  }
+
+  if app.shows_card { card(app) }
+}
+
+fn card(app: App) {
+  (words, next) = if app.replay is some(replay) {
+    (cards.results(app.race, replay.debrief), "see the air you missed")
+  } else {
+    (cards.briefing(app.race), if app.race.tick == 0 { "take off" } else { "fly on" })
+  }
+
+  keys = key_list([("Enter", next), ("r", "restart"), ("n", "next day"), ("q", "quit")])
+  ui.overlay(
+    :center,
+    width: :fixed(cards.width),
+    () => ui.column(style: palette.ink(palette.gray), () => {
+      ui.panel("", () => rows(words + [[], keys]))
+    }),
+  )
 }
 
 fn cockpit(app: App) {
   senses = app.race.player_senses(map.trail_ticks)
   ui.canvas(height: :fixed(1), (edit frame) => {
-    title = " Day {app.race.day}  {format.clock(app.race.tick).pad_start(5)}  "
+    title = " Day {app.race.day}  {format.clock(app.race.player.ticks()).pad_start(5)}  "
     state = pace_text(app).pad_start(7) + " "
     bar = panel.course_bar(
       senses,
@@ -45,6 +75,7 @@ fn cockpit(app: App) {
     },
   )
 
+  if app.shows_card { return rows([[], []]) }
   rows([
     [run(panel.advice(senses, app.helm), white)],
     key_list([
@@ -55,7 +86,7 @@ fn cockpit(app: App) {
       ("z", "zoom"),
       ("1-4", "pace"),
       ("p", "pause"),
-      ("q", "quit"),
+      ("?", "help"),
     ]),
   ])
 }
@@ -85,6 +116,7 @@ fn replay_screen(app: App, replay: Replay) {
       ("Space", "pause"),
       ("z", "zoom"),
       ("1-4", "pace"),
+      ("Esc", "results"),
       ("q", "quit"),
     ]),
   ])
@@ -107,6 +139,12 @@ fn rows(lines: [List<Run>]) {
 
 fn key_list(keys: [(Str, Str)]) -> List<Run> {
   keys.flat_map(((key, action)) => [run(key, range_color), run(" {action}  ")])
+}
+
+fn card_keys(edit app: App) {
+  if ui.is_pressed(:enter) or ui.is_pressed(:escape) { app.shows_card = false }
+  if ui.is_pressed(:char('r')) { app = App.new(app.race.day) }
+  if ui.is_pressed(:char('n')) { app = App.new(app.race.day + 1) }
 }
 
 fn flying_keys(edit app: App) {
@@ -141,6 +179,7 @@ fn replay_keys(edit app: App) {
 fn clock_keys(edit app: App) {
   if not app.is_paused and ui.every("beat", app.pace.beat) { app.beat() }
   if ui.is_pressed(:char('p')) { app.is_paused = not app.is_paused }
+  if ui.is_pressed(:escape) or ui.is_pressed(:char('?')) { app.shows_card = true }
   if ui.is_pressed(:char('z')) { app.next_zoom() }
   for index, key in "1234".char_list() {
     if ui.is_pressed(:char(key)) { app.pace = Pace.all[index] }

@@ -6,9 +6,15 @@ const down = "\x1b[B"
 
 type Game { app: App, session: ui.Session }
 
-fn start(day: Int, size: (Int, Int) = (80, 24)) -> Game {
+fn at_briefing(day: Int, size: (Int, Int) = (80, 24)) -> Game {
   var game = Game { app: App.new(day), session: ui.Session.new(size) }
   _ = game.screen()
+  game
+}
+
+fn start(day: Int) -> Game {
+  var game = at_briefing(day)
+  game.press("\r")
   game
 }
 
@@ -96,6 +102,7 @@ fn landed(day: Int) -> Game {
 
 test "the replay follows the flight, and steps through the misses" {
   var game = landed(7)
+  game.press("\r")
   expect game.screen().contains("Time   0:00 of") and game.screen().contains("You   down")
   misses = game.app.replay?.debrief.misses else panic("the flight is over")
   expect misses.size >= 2
@@ -111,6 +118,7 @@ test "the replay follows the flight, and steps through the misses" {
 
 test "the replay stops at both ends, and doesn't change the race" {
   var game = landed(7)
+  game.press("\r")
   standings = game.app.race.standings()
   game.press(left)
   expect game.app.replay?.tick == 0
@@ -118,4 +126,27 @@ test "the replay stops at both ends, and doesn't change the race" {
   expect game.app.replay?.tick == game.app.race.player.ticks()
     and game.screen().contains("Height 0 m")
   expect game.app.race.standings() == standings
+}
+
+test "the briefing stops the clock, and can be called back" {
+  var game = at_briefing(3)
+  game.press(" ")
+  game.wait(2)
+  expect game.app.race.tick == 0 and not game.app.helm.has_released
+  expect game.screen().contains("day 3") and game.screen().contains("Enter take off")
+  game.press("\r")
+  game.wait(2)
+  game.press("?")
+  game.wait(2)
+  expect game.app.race.tick == 4 and game.screen().contains("Enter fly on")
+}
+
+test "the results lead to the same day again, or to the next" {
+  var game = landed(7)
+  expect game.screen().contains("You landed before the finish.")
+  expect game.screen().contains("never stopped to climb")
+    and game.screen().contains("good thermals")
+  (key, day) = each(("r", 7), ("n", 8))
+  game.press(key)
+  expect game.app.race.day == day and game.app.race.tick == 0 and game.app.replay is none
 }

@@ -1,6 +1,6 @@
 // Types into the built program, PROGRAM, on a terminal of its own, and checks what it draws.
 //
-// Keep this to starting, a key or two and quitting. Test whole screens with a ui.Session.
+// Keep this to one very short flight. Test whole screens with a ui.Session.
 import exec
 import net
 import settings
@@ -28,7 +28,13 @@ fn main() {
   :started(child) = exec.start("{program} 7", options) else panic("it didn't start")
   terminal = Exec.stream(child, :input) else panic("it has no terminal")
   var screen = tui.Pane.new(80, 24, 0)
-  wait_for(terminal, edit screen, "1 km")
+  wait_for(terminal, edit screen, "day 7")
+  terminal.add("\r4".bytes)
+  wait_for(terminal, edit screen, "Climb  +5.")
+  terminal.add(" ".bytes)
+  wait_for(terminal, edit screen, "You landed")
+  terminal.add("\r".bytes)
+  wait_for(terminal, edit screen, "Replay of day 7")
   terminal.add("q".bytes)
 
   // Read to the end, since it can't end while the terminal's buffer is full.

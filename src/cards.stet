@@ -1,0 +1,81 @@
+// The words on the cards that are shown before and after a flight.
+import extra/tui { Run }
+import ./debrief { Debrief }
+import ./flight { seconds_at }
+import ./format
+import ./geometry { whole }
+import ./glider
+import ./palette { climb_color, course_color, gray, range_color, white }
+import ./panel { run }
+import ./picture { rgb }
+import ./race { Race, Standing }
+
+pub const width = 74
+
+pub fn briefing(race: Race) -> List<List<Run>> {
+  length = format.kilometers(race.player.progress.course.length())
+  [
+    [run("FINDING THE RISING AIR", white, true), run("   day {race.day}, {length}")],
+    [],
+    [
+      run("Round points ", white),
+      run("1, 2, 3", course_color),
+      run(" in order, and be first ", white),
+      run("Home", course_color),
+      run(". A tug takes you up.", white),
+    ],
+    [run("Once you let go, you can only climb by circling in air you can't see.", white)],
+    [],
+    [run("███  ", white), run("Young cloud: lift, upwind of it. The lower you are, the farther.")],
+    [run("███  ", rgb(130, 136, 148)), run("Older cloud: its lift is dying from the ground up.")],
+    [
+      run("v^v  ", palette.bird_color),
+      run("Birds: they circle in lift. So do your rivals, mostly."),
+    ],
+    color_key() + [run(" Your trail, from sink to lift. The gauge is 2½ seconds late.")],
+    [run("···  ", range_color), run("Your gliding range, if you find no more lift.")],
+    [],
+    key_line("Space", "let go; then circle, or level out to move the circle"),
+    key_line("← →", "bank a step left or right; the bank stays until you change it"),
+    key_line("Enter", "stop climbing and go for the next point"),
+    key_line("↑ ↓", "cruising speed: faster sinks much faster"),
+    key_line("z 1-4 p", "zoom, pace of time, pause"),
+  ]
+}
+
+fn color_key() -> List<Run> {
+  [-2.5, 0.5, 1.5, 3.5].map(climb => run("█", climb_color(climb)))
+}
+
+fn key_line(keys: Str, action: Str) -> List<Run> {
+  [run(keys.pad_end(9), range_color), run(action)]
+}
+
+pub fn results(race: Race, debrief: Debrief) -> List<List<Run>> {
+  standings = race.standings()
+  [[run(verdict(standings), white, true)], []] + panel.standing_rows(standings) + [
+    [],
+    [run("You let go at {whole(debrief.release_height)} m, and {circling(debrief)}.")],
+    [run(misses(debrief), white)],
+  ]
+}
+
+fn verdict(standings: [Standing]) -> Text {
+  place = standings.find_where(standing => standing.rival is none)
+    else panic("the player is always listed")
+  if standings[place].outcome is not :finished(_) { return "You landed before the finish." }
+  ["You won the day!", "You came second.", "You came third.", "You made it home."][place]
+}
+
+fn circling(debrief: Debrief) -> Text {
+  if debrief.circling_ticks < 20 * glider.ticks_per_second { return "never stopped to climb" }
+  rate = format.rate(debrief.circling_gain / seconds_at(debrief.circling_ticks))
+  "circled for {format.clock(debrief.circling_ticks)} at {rate} m/s"
+}
+
+fn misses(debrief: Debrief) -> Text {
+  best = debrief.misses.max_by(miss => miss.climb)
+    else return "You passed no good thermal without using it."
+  count = debrief.misses.size.with_noun("good thermal", "good thermals")
+  "You passed {count}, worth up to {format.rate(best.climb)} m/s."
+}
