@@ -1,4 +1,7 @@
 // A Session runs the view with no terminal.
+import ./geometry
+import ./pilot { Pilot }
+import ./senses { Senses }
 
 const left = "\x1b[D"
 const up = "\x1b[A"
@@ -149,4 +152,68 @@ test "the results lead to the same day again, or to the next" {
   (key, day) = each(("r", 7), ("n", 8))
   game.press(key)
   expect game.app.race.day == day and game.app.race.tick == 0 and game.app.replay is none
+}
+
+// Works the player's controls a step at a time, toward what a rival would do.
+fn imitate(edit app: App, wanted: glider.Controls, senses: Senses) {
+  if wanted.release { app.helm.release() }
+  app.helm.change_cruise((wanted.cruise - app.helm.cruise) / 10)
+  bank = match wanted.steering {
+    :bank(bank) => bank
+    :toward(place) if place == senses.progress.next_point() => return app.helm.go()
+    :toward(place) => {
+      turn = geometry.turn_between(senses.heading, geometry.heading_of(place - senses.position))
+      geometry.whole(turn * 3.0).clamp(-2, 2)
+    }
+  }
+
+  for _ in 0..2 { app.helm.lean((bank - (app.helm.bank else 0)).sign()) }
+}
+
+fn flown_by_hand(day: Int) -> Game {
+  var game = start(day), mind = Pilot.new(:mabel)
+  while game.app.replay is none {
+    senses = game.app.race.player_senses(pilot.remembered_ticks)
+    wanted = mind.decide(senses)
+    game.skip(4)  // A quarter of a second to react, at the usual pace.
+    imitate(edit game.app, wanted, senses)
+  }
+
+  game
+}
+
+test "the course can be flown with the player's controls and reactions" {
+  set_time_limit(120s)
+  var game = flown_by_hand(each(1..=3))
+  expect game.app.race.player.progress.is_finished()
+  expect game.screen().contains("You   home in") and game.screen().contains("circled for")
+}
+
+type Step = key(Key) | skip(u8) | resize(u8, u8)
+type Key = Int where 0 <= it < 14
+
+test "no keys or screen size can break the game" (day: u32, height: u8, steps: List<Step>) {
+  set_time_limit(120s)
+  keys = [" ", "\r", left, "\x1b[C", up, down, "z", "p", "?", "1", "4", "r", "n", "x"]
+  var game = start(day)
+  game.skip(Int(height))
+  for step in steps.first_items(20) {
+    match step {
+      :key(index) => game.press(keys[index])
+      :skip(ticks) => game.skip(Int(ticks))
+      :resize(columns, rows) => game.session.resize((columns % 90, rows % 30))
+    }
+  }
+
+  expect game.screen() succeeds
+}
+
+test "every screen can be drawn at any size" {
+  var game = landed(7)
+  for size in [(0, 0), (1, 1), (29, 3), (5, 40), (40, 12), (200, 50)] {
+    game.session.resize(size)
+    for keys in ["z", "\r", down, "z", "z", "z", "z", "?"] { game.press(keys) }
+  }
+
+  expect game.screen().contains("You landed")
 }
