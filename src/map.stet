@@ -74,7 +74,7 @@ pub fn framed(frame: Frame, zoom: Zoom, position: Vec, course: Course, range: Ra
 
 pub fn draw_ground(edit picture: Picture, land: Land) {
   // From far away the fields blur together, where they would otherwise be a speckle.
-  blur = min(picture.pixel_side / 900.0, 0.7)
+  blur = min(picture.pixel_side / 900.0 - 0.15, 0.7)
   meadow = palette.ground_color(:meadow)
   picture.paint((place, _) => palette.ground_color(land.ground_at(place)).mix(meadow, blur))
 }
@@ -89,18 +89,14 @@ pub fn draw_cloud(edit picture: Picture, cloud: Cloud) {
   (color, opacity) = match cloud.look {
     :young => (white, 1.0)
     :mature => (rgb(170, 176, 186), 0.9)
-    :fading => (rgb(120, 126, 138), 0.4)
+    :fading => (rgb(120, 126, 138), 0.35)
   }
 
-  picture.disk(cloud.position, cloud.radius * 0.75, color, opacity)
-  for puff in 0..3 {
-    heading = cloud.position.x + F64(puff) * 2.0
-    picture.disk(
-      cloud.position + along(heading) * (cloud.radius * 0.55),
-      cloud.radius * 0.45,
-      color,
-      opacity,
-    )
+  var rng = geometry.dice([geometry.whole(cloud.position.x)])
+  for puff in -2..=2 {
+    offset = vec(F64(puff) * 0.42, geometry.uniform(edit rng, -0.2, 0.2)) * cloud.radius
+    size = geometry.uniform(edit rng, 0.55, 0.7) - F64(puff.abs()) * 0.14
+    picture.disk(cloud.position + offset, cloud.radius * size, color, opacity)
   }
 }
 

@@ -12,12 +12,13 @@ pub const course_color = rgb(255, 140, 235)
 pub const bird_color = rgb(255, 225, 170)
 pub const range_color = rgb(110, 230, 255)
 
+// These are close to colors that a 256-color terminal has, where duller ones would turn gray.
 pub table ground_color(ground: Ground) -> Rgb {
-  :wheat  => rgb(122, 112, 52)
-  :plowed => rgb(112, 88, 52)
-  :meadow => rgb(62, 96, 52)
-  :forest => rgb(28, 62, 40)
-  :lake   => rgb(36, 70, 116)
+  :wheat  => rgb(132, 122, 28)
+  :plowed => rgb(120, 86, 22)
+  :meadow => rgb(34, 98, 26)
+  :forest => rgb(14, 60, 30)
+  :lake   => rgb(20, 80, 130)
 }
 
 // The player is none.
@@ -31,7 +32,7 @@ pub fn pilot_color(rival: Rival?) -> Rgb {
 }
 
 // From strong sink to a strong climb, in meters a second.
-pub const climb_scale: [(F64, Rgb); 7] = [
+pub const climb_scale: [(F64, Rgb); 8] = [
   (-3.5, rgb(60, 110, 255)),
   (-1.5, rgb(120, 165, 230)),
   (-0.3, rgb(120, 210, 190)),
@@ -39,6 +40,7 @@ pub const climb_scale: [(F64, Rgb); 7] = [
   (1.5, rgb(250, 240, 70)),
   (2.5, rgb(255, 155, 40)),
   (3.5, rgb(255, 60, 60)),
+  (4.5, rgb(255, 50, 190)),
 ]
 
 pub fn climb_color(climb: F64) -> Rgb {
