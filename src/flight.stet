@@ -1,7 +1,7 @@
 // One glider's race, from takeoff until it finishes or lands, with a record of every tick.
-import ./course { Course, Progress }
+import ./course { Course, Progress, zone_radius }
 import ./gauge { Gauge, lag_ticks }
-import ./geometry { origin, whole }
+import ./geometry { distance, origin, whole }
 import ./glider { Air, Controls, Glider, tick_seconds, ticks_per_second, to_meters }
 import ./lookout { look_around }
 import ./senses { Mark, Senses }
@@ -36,6 +36,12 @@ pub fn Flight.advance(edit self, sky: Sky, controls: Controls) {
   // A result stands, and the tug can't take anyone round a point.
   claim if (old self).is_over() { identical(self, old self) }
   claim if @glider.stage is :towed { @progress.reached == old @progress.reached }
+
+  // It's the glider's own position that counts.
+  claim if not (old self).is_over() and (old @progress).next_point() is some(point) {
+    counts = @glider.stage is :free and distance(@glider.position, point) <= zone_radius
+    @progress.reached == old @progress.reached + if counts { 1 } else { 0 }
+  }
 
   if @is_over() { return }
   height_before = @glider.height
