@@ -15,3 +15,22 @@
 5. If a place is marked in range, I can glide there in this wind with no more lift.
 6. Turning points count only in the set order, and nobody finishes without rounding them all.
 7. The replay shows the flight and the air as they really were.
+
+## Other rules
+- Everyone takes off together, and the clock runs from takeoff, so time on tow counts.
+- The tug circles the airfield and can't be steered. It climbs ever more slowly toward 900 m, and
+  never drops the line itself. Letting go on the ground ends the flight.
+- A point or the finish counts within 400 m, at any height, but not on tow.
+- Finishers are ranked by time, and everyone else by the distance left. The player wins a dead heat.
+- Any ground can be landed on, and gliders don't collide.
+- A bank of two steps or more is flown at 75 km/h. A change of speed doesn't trade height.
+- Thermals rise only from wheat and plowed fields, are ringed by sink, and end at the cloud base.
+  None starts after 90 minutes. The wind is the same everywhere, all day.
+- Clouds can be seen from 7 km, gliders from 3 km and birds from 2 km, by player and rivals alike.
+  The standings are always shown, and the rivals don't use them.
+- The altimeter reads in steps of 10 m, rounded down, so that it can't stand in for the gauge.
+- The range sets aside some 20 seconds of height for turning onto each leg. It doesn't allow for sink.
+- A thermal is missed if it would have given 1.5 m/s at the player's height, came within 900 m while
+  the player was at least 250 m below the clouds, and was circled in for less than 30 seconds.
+- When the player's flight ends, the rivals' are flown out at once, so the results are final.
+- Nothing is saved between runs.
