@@ -1,7 +1,7 @@
 // How a glider flies, on tow and off it. Heights are whole millimeters, and rates of climb are
 // millimeters a second, so that the rules about them can be proved exactly.
 import math { pi, tau }
-import ./geometry { Vec, along, heading_of, turn_between, whole }
+import ./geometry { Vec, along, distance, heading_of, turn_between, whole }
 
 pub const ticks_per_second = 4
 pub const tick_seconds = 1.0 / F64(ticks_per_second)
@@ -12,6 +12,10 @@ pub const tow_ceiling = 900_000
 const gravity = 9.81
 const tow_speed = 100
 const tow_circuit_radius = 700.0
+
+// The width of the tightest circle at top speed. A fast turn could go round and round a place
+// that's any nearer.
+const close_by = 400.0
 
 pub type Airspeed = Int where 75 <= it <= 160  // km/h
 
@@ -67,7 +71,7 @@ pub fn Glider.fly(edit self, controls: Controls, air: Air) {
   is_towed = @stage is :towed
   steering = if is_towed { Steering.toward(@tow_target()) } else { controls.steering }
   @pull += (@pull_for(steering, air.wind) - @pull).clamp(-12, 12)
-  if not is_towed { @airspeed += (speed_for(controls) - @airspeed).clamp(-2, 1) }
+  if not is_towed { @airspeed += (@speed_for(controls) - @airspeed).clamp(-2, 1) }
 
   speed = meters_per_second(@airspeed)
   @heading = (@heading + F64(@pull) / 100.0 * gravity / speed * tick_seconds).floor_mod(tau)
@@ -105,18 +109,22 @@ pub table pull_of(bank: Bank) -> Pull {
   3  => 100
 }
 
-// Anything more than a gentle turn is flown slowly, to keep the circle small.
-fn speed_for(controls: Controls) -> Airspeed {
-  if controls.steering is :bank(bank) and bank.abs() >= 2 {
-    circling_speed
-  } else {
-    controls.cruise
+// Anything more than a gentle turn is flown slowly, to keep the circle small. So is the way to a
+// place that's close by.
+fn Glider.speed_for(self, controls: Controls) -> Airspeed {
+  is_tight = match controls.steering {
+    :bank(bank) => bank.abs() >= 2
+    :toward(place) => distance(@position, place) < close_by
   }
+
+  if is_tight { circling_speed } else { controls.cruise }
 }
 
 fn Glider.pull_for(self, steering: Steering, wind: Vec) -> Pull {
   match steering {
     :bank(bank) => pull_of(bank)
+    // Turning now would only circle it, so fly on until there's room.
+    :toward(place) if @is_inside_turn(place, wind) => 0
     :toward(place) => {
       track = heading_of(place - @position)
       crosswind = wind.dot(along(track + pi / 2.0))
@@ -126,6 +134,15 @@ fn Glider.pull_for(self, steering: Steering, wind: Vec) -> Pull {
       whole(turn_between(@heading, heading) * 2.2 * F64(@airspeed)).clamp(-100, 100)
     }
   }
+}
+
+// Whether a place is inside the tightest circle to either side, with a fifth added for rolling in.
+fn Glider.is_inside_turn(self, place: Vec, wind: Vec) -> Bool {
+  speed = meters_per_second(circling_speed)
+  radius = speed * speed / gravity * 1.2
+  drift = wind * (distance(@position, place) / speed)
+  offset = place - drift - @position
+  offset.length_squared() < 2.0 * radius * offset.cross(along(@heading)).abs()
 }
 
 // The tug circles the airfield, so a tow gains height but no distance.

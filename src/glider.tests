@@ -49,3 +49,19 @@ test "steering for a place allows for a crosswind" {
   glider = flown(aloft(80), 200, Controls { steering: :toward(vec(0.0, 9000.0)), cruise: 80 }, air)
   expect glider.position.x.abs() < 25.0
 }
+
+test "steering for a place close by gets there, and doesn't circle it" {
+  speed: Airspeed = each(75, 110, 160)
+  air = Air { wind: each(origin, vec(4.5, 0.0), vec(0.0, -4.5)), lift: 0 }
+  for meters in [30.0, 50.0, 100.0, 200.0, 350.0, 450.0] {
+    for bearing in 0..12 {
+      place = along(F64(bearing * 30).to_radians()) * meters
+      var glider = aloft(speed), ticks = 0
+      while distance(glider.position, place) >= 20.0 {
+        glider.fly(Controls { steering: :toward(place), cruise: speed }, air)
+        ticks += 1
+        expect ticks < 45 * ticks_per_second
+      }
+    }
+  }
+}
