@@ -23,13 +23,15 @@
 - A point or the finish counts within 400 m, at any height, but not on tow.
 - Finishers are ranked by time, and everyone else by the distance left. The player wins a dead heat.
 - Any ground can be landed on, and gliders don't collide.
-- A bank of two steps or more is flown at 75 km/h. A change of speed doesn't trade height.
+- A bank of two steps or more is flown at 75 km/h, and so are a rival's last 400 m to a place that it
+  steers for. A change of speed doesn't trade height.
 - Thermals rise only from wheat and plowed fields, are ringed by sink, and end at the cloud base.
   None starts after 90 minutes. The wind is the same everywhere, all day.
 - Clouds can be seen from 7 km, gliders from 3 km and birds from 2 km, by player and rivals alike.
   The standings are always shown, and the rivals don't use them.
 - The altimeter reads in steps of 10 m, rounded down, so that it can't stand in for the gauge.
 - The range sets aside some 20 seconds of height for turning onto each leg. It doesn't allow for sink.
+  Below 70 m nothing is marked, since a place close by can take more than a whole circle to reach.
 - A thermal is missed if it would have given 1.5 m/s at the player's height, came within 900 m while
   the player was at least 250 m below the clouds, and was circled in for less than 30 seconds.
 - When the player's flight ends, the rivals' are flown out at once, so the results are final.

@@ -2,6 +2,9 @@
 import ./geometry { Vec, distance }
 import ./glider { Airspeed, meters_per_second, sink_rate, to_meters }
 
+// Any lower, there may not be room to slow down and come round to a place that's close by.
+const lowest_height = 70.0
+
 // A glide that starts at `airspeed`, and settles at `cruise`.
 pub data Glide { wind: Vec, airspeed: Airspeed, cruise: Airspeed }
 
@@ -11,6 +14,7 @@ pub data Range { center: Vec, radius: F64 }
 pub fn Range.has(self, place: Vec) -> Bool { distance(@center, place) <= @radius }
 
 pub fn Glide.range(self, position: Vec, height: F64) -> Range {
+  if height < lowest_height { return Range { center: position, radius: 0.0 } }
   seconds = max(height - @reserve(0), 0.0) / @sink()
   Range { center: position + @wind * seconds, radius: meters_per_second(@cruise) * seconds }
 }
@@ -24,6 +28,7 @@ pub fn Glide.spare_height(self, legs: [Vec], height: F64) -> F64 {
 
 // How far along these legs the glide goes.
 pub fn Glide.distance_along(self, legs: [Vec], height: F64) -> F64 {
+  if height < lowest_height { return 0.0 }
   var covered = 0.0, spare = height
   for index, leg in legs {
     spare -= @reserve(index)

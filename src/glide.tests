@@ -1,6 +1,6 @@
 // These tests check the marked range by flying the real glider, in air that doesn't rise or sink.
 import ./course { Course, Progress }
-import ./geometry { along, origin, vec }
+import ./geometry { along, heading_of, origin, turn_between, vec }
 import ./glider { Air, Bank, Controls, Glider }
 
 type Degrees = Int where 0 <= it < 360
@@ -119,4 +119,125 @@ test "a place close by can be reached flat out" {
 
   range = situation.range()
   expect situation.arrives_at(range.center + along(each(0.0, 0.02, 3.0, 4.5)) * range.radius)
+}
+
+// A place inside the range may be harder to reach than its edge, since it can take a whole circle
+// to get there. The player can steer for it only by banking, and a rival just names it.
+type Flying = by_hand | by_name
+
+// Works only the bank and the cruising speed, as the arrow keys do.
+fn hand_controls(plane: Glider, place: Vec, glide: Glide) -> Controls {
+  gap = distance(plane.position, place)
+  drift = glide.wind * (gap / meters_per_second(plane.airspeed))
+  turn = turn_between(plane.heading, heading_of(place - drift - plane.position))
+  is_too_close = gap < 88.0 * turn.sin().abs()
+  Controls {
+    steering: :bank(if is_too_close { 0 } else { geometry.whole(turn * 5.0).clamp(-3, 3) }),
+    cruise: if gap < 400.0 { 80 } else { glide.cruise },
+  }
+}
+
+fn reaches(start: Glider, place: Vec, glide: Glide, flying: Flying) -> Bool {
+  var plane = start
+  while plane.stage is :free {
+    if distance(plane.position, place) < 20.0 { return true }
+    controls = match flying {
+      :by_hand => hand_controls(plane, place, glide)
+      :by_name => Controls { steering: :toward(place), cruise: glide.cruise }
+    }
+
+    plane.fly(controls, Air { wind: glide.wind, lift: 0 })
+  }
+
+  false
+}
+
+// The maneuver ends at exactly this height, by one tick of violent air.
+fn Situation.glider_at(self, meters: Int) -> Glider {
+  var plane = @glider(), calm = copy plane
+  controls = Controls { steering: :bank(@bank), cruise: @speed }
+  calm.fly(controls, @air())
+  plane.fly(controls, Air { ..@air(), lift: (meters * 1000 - calm.height) * 4 })
+  plane
+}
+
+// Expects that each of these places can be reached if it's marked, and says how many are.
+fn check_marked(plane: Glider, glide: Glide, offsets: [Vec], flying: Flying) -> Int {
+  range = glide.range(plane.position, to_meters(plane.height))
+  marked = offsets.map(offset => plane.position + offset).filter(place => range.has(place))
+  expect marked.filter(place => not reaches(plane, place, glide, flying)) == []
+  marked.size
+}
+
+fn rings(radii: [F64], turned: Degrees = 0) -> List<Vec> {
+  radii.flat_map(radius => List.filled_by(12, step => {
+    along(F64(turned + step * 30).to_radians()) * radius
+  }))
+}
+
+type AnyHeight = Int where 1 <= it <= 1500
+type Percent = Int where 0 <= it <= 100
+
+test "every place inside the range can be reached" (
+  situation: Situation,
+  height: AnyHeight,
+  bearing: Degrees,
+  share: Percent,
+  flying: Flying,
+) {
+  plane = situation.glider_at(height)
+  glide = situation.glide()
+  range = glide.range(plane.position, F64(height))
+  place = range.center + along(F64(bearing).to_radians()) * (range.radius * F64(share) / 100.0)
+  expect reaches(plane, place, glide, flying)
+  _ = check_marked(plane, glide, rings([30.0, 70.0, 150.0, 300.0], bearing), flying)
+}
+
+test "every marked place close by can be reached from low down" {
+  set_time_limit(120s)
+  (speed, cruise, wind_heading) = (each(75, 150), each(80, 110, 160), each(0, 90, 180))
+  var count = 0
+  for bank in [-3, 0, 1] {
+    situation = Situation {
+      heading: 0,
+      height: 500,
+      bank,
+      speed,
+      cruise,
+      wind_heading,
+      wind_speed: 45,
+    }
+
+    for height in [25, 30, 40, 50, 60, 70, 80, 100, 120] {
+      for flying in Flying.all {
+        offsets = rings([25.0, 50.0, 75.0, 120.0, 200.0, 350.0])
+        count += check_marked(situation.glider_at(height), situation.glide(), offsets, flying)
+      }
+    }
+  }
+
+  expect count > 300
+}
+
+test "a place 200 m to the side can be reached from 120 m up, flat out" {
+  situation = Situation {
+    heading: 0,
+    height: 500,
+    bank: 0,
+    speed: 160,
+    cruise: 160,
+    wind_heading: 0,
+    wind_speed: 0,
+  }
+
+  (plane, flying) = (situation.glider_at(120), each(Flying.all))
+  expect plane.airspeed == 160 and plane.height == 120_000
+  expect check_marked(plane, situation.glide(), rings([200.0]), flying) == 12
+}
+
+test "below 70 m, neither the disk nor the way along a leg is marked" {
+  glide = Glide { wind: vec(4.0, 0.0), airspeed: 80, cruise: 80 }
+  legs = [vec(5000.0, 0.0)]
+  expect glide.range(origin, 69.0).radius == 0.0 and glide.distance_along(legs, 69.0) == 0.0
+  expect glide.range(origin, 70.0).radius > 900.0 and glide.distance_along(legs, 70.0) > 1000.0
 }
