@@ -1,6 +1,6 @@
 // One glider's race, from takeoff until it finishes or lands, with a record of every tick.
 import ./course { Course, Progress, zone_radius }
-import ./gauge { Gauge, lag_ticks }
+import ./gauge { Gauge, average_ticks, lag_ticks }
 import ./geometry { distance, origin, whole }
 import ./glider { Air, Controls, Glider, tick_seconds, ticks_per_second, to_meters }
 import ./lookout { look_around }
@@ -19,6 +19,26 @@ pub type Flight {
   gauge: Gauge = Gauge.new(),
 }
   claim @track.size >= 1
+  // The record ends at the glider, and has its real climbs.
+  claim identical(@track[@track.size - 1].glider, @glider)
+  claim every tick in 0..@track.size {
+    identical(@track[tick].climb, rate(climb_during(@track, tick)))
+  }
+  // The gauge has been fed those climbs, and nothing else.
+  claim every ticks_ago in 0..lag_ticks + average_ticks {
+    @gauge.felt(ticks_ago) == climb_during(@track, @track.size - 1 - ticks_ago)
+  }
+
+// The true rate of climb in one tick, in millimeters a second. There was none before takeoff.
+pub spec fn climb_during(track: [Fix], tick: Int) -> Int {
+  if 1 <= tick < track.size {
+    (track[tick].glider.height - track[tick - 1].glider.height) * 4
+  } else {
+    0
+  }
+}
+
+spec fn rate(millimeters: Int) -> F64 { F64(millimeters) / 1000.0 }
 
 pub fn Flight.new(course: Course, heading: F64) -> Flight {
   glider = Glider.on_tow(origin, heading)
@@ -58,8 +78,30 @@ pub fn Flight.fix_at(self, tick: Size) -> Fix { @track[min(tick, @ticks())] }
 
 pub fn Flight.distance_left(self) -> F64 { @progress.distance_left(@glider.position) }
 
+// Each mark is where the glider was. The last ten tell nothing of the air, and the others nothing
+// that was felt since.
+pub spec fn Flight.is_trail_at(self, now: Int, marks: [Mark]) -> Bool {
+  marks.size <= now + 1 <= @track.size and every index, mark in marks {
+    tick = now + 1 - marks.size + index
+    identical(mark.position, @track[tick].glider.position)
+      and if tick > now - 10 {
+        mark.climb is none and mark.gained_since == 0.0
+      } else {
+        mark.climb is some(climb)
+          and identical(climb, @track[tick].climb)
+          and identical(
+            mark.gained_since,
+            rate(@track[now - 10].glider.height - @track[tick].glider.height),
+          )
+      }
+  }
+}
+
 // The trail as the pilot knew it at a tick, going back at most `length` ticks.
 pub fn Flight.trail(self, tick: Size, length: Size) -> List<Mark> {
+  claim result.size == min(min(tick, @ticks()), length) + 1
+  claim @is_trail_at(min(tick, @ticks()), result)
+
   end = min(tick, @ticks())
   reported = @track[max(end - lag_ticks, 0)].glider.height
   var marks = List<Mark>()
@@ -76,8 +118,30 @@ pub fn Flight.trail(self, tick: Size, length: Size) -> List<Mark> {
   marks
 }
 
+// All that the pilot may be told. The gauge, its average and the trail are ten ticks late.
+pub spec fn Flight.may_know(self, sky: Sky, senses: Senses) -> Bool {
+  now = @track.size - 1
+  identical(senses.gauge, rate(climb_during(@track, now - 10)))
+    and identical(
+      senses.average,
+      rate(range_list(0, 96).sum(i => climb_during(@track, now - 105 + i)) / 96),
+    )
+    and @is_trail_at(now, senses.trail)
+    and identical(senses.altimeter, F64(@glider.height.floor_div(10_000) * 10))
+    and senses.signs.is_in_sight_of(@glider.position)
+    and identical(senses.position, @glider.position)
+    and identical(senses.heading, @glider.heading)
+    and senses.airspeed == @glider.airspeed
+    and senses.stage == @glider.stage
+    and identical(senses.progress, @progress)
+    and identical(senses.wind, sky.wind)
+    and identical(senses.cloud_base, sky.cloud_base)
+}
+
 // `circling` has the other gliders that are circling, in sight or not.
 pub fn Flight.senses(self, sky: Sky, circling: [Circler], trail_ticks: Size) -> Senses {
+  claim @may_know(sky, result)
+
   time = seconds_at(@ticks())
   Senses {
     time,

@@ -55,3 +55,11 @@ test "a flight ends where it lands" {
   expect flight.is_over() and not flight.progress.is_finished() and flight.ticks() < 4000
   expect flight.fix_at(9999).glider == flight.glider
 }
+
+test "a pilot is told of a circling glider only within 3 km" {
+  flight = flown(1, [])
+  here = flight.glider.position
+  near = Circler { position: here + vec(0.0, 2990.0), height: 500.0 }
+  far = Circler { position: here - vec(3010.0, 0.0), height: 500.0 }
+  expect flight.senses(Sky.new(1), [far, near], 0).signs.gliders == [near]
+}

@@ -5,7 +5,7 @@ import ./glider { ticks_per_second }
 pub const lag_ticks = 10
 
 // About one circle.
-const average_ticks = 24 * ticks_per_second
+pub const average_ticks = 24 * ticks_per_second
 
 pub type Gauge {
   // The rates of the latest ticks, oldest first. The last `lag_ticks` haven't been shown yet.
@@ -13,7 +13,11 @@ pub type Gauge {
 }
   claim @recent.size == average_ticks + lag_ticks
 
-pub fn Gauge.new() -> Gauge { Gauge {} }
+pub fn Gauge.new() -> Gauge {
+  claim every ticks_ago: Int { result.felt(ticks_ago) == 0 }
+
+  Gauge {}
+}
 
 // The rate that was felt this many ticks ago.
 pub spec fn Gauge.felt(self, ticks_ago: Int) -> Int {
@@ -23,7 +27,9 @@ pub spec fn Gauge.felt(self, ticks_ago: Int) -> Int {
 // Takes in the true rate of climb. Call it once a tick.
 pub fn Gauge.feel(edit self, climb: Int) {
   claim @felt(0) == climb
-  claim every ticks_ago in 1..=lag_ticks { @felt(ticks_ago) == (old self).felt(ticks_ago - 1) }
+  claim every ticks_ago in 1..lag_ticks + average_ticks {
+    @felt(ticks_ago) == (old self).felt(ticks_ago - 1)
+  }
 
   _ = @recent.remove(0)
   @recent.push(climb)
@@ -36,7 +42,13 @@ pub fn Gauge.reading(self) -> Int {
 }
 
 // The average of the readings around the last circle.
-pub fn Gauge.average(self) -> Int { @recent[..average_ticks].sum() / average_ticks }
+pub fn Gauge.average(self) -> Int {
+  claim result
+    == range_list(0, average_ticks).sum(i => @felt(lag_ticks + average_ticks - 1 - i))
+      / average_ticks
+
+  @recent[..average_ticks].sum() / average_ticks
+}
 
 test "a surge of lift shows ten ticks late, on the needle and in the average" {
   var gauge = Gauge.new()

@@ -1,5 +1,5 @@
 // What a pilot can see. Nothing here says how strong any lift is. Heights are in meters.
-import ./geometry { Vec }
+import ./geometry { Vec, distance }
 
 pub const cloud_sight = 7000.0
 pub const glider_sight = 3000.0
@@ -15,3 +15,9 @@ pub data Cloud { position: Vec, look: Look, radius: F64 }
 pub data Circler { position: Vec, height: F64 }
 
 pub data Signs { clouds: List<Cloud> = [], birds: List<Circler> = [], gliders: List<Circler> = [] }
+
+pub spec fn Signs.is_in_sight_of(self, eye: Vec) -> Bool {
+  (every cloud in @clouds { distance(eye, cloud.position) <= 7000.0 })
+    and (every flock in @birds { distance(eye, flock.position) <= 2000.0 })
+    and (every other in @gliders { distance(eye, other.position) <= 3000.0 })
+}
