@@ -22,7 +22,7 @@ pub type Flight {
   // The record ends at the glider, and has its real climbs.
   claim identical(@track[@track.size - 1].glider, @glider)
   claim every tick in 0..@track.size {
-    identical(@track[tick].climb, rate(climb_during(@track, tick)))
+    identical(@track[tick].climb, in_meters(climb_during(@track, tick)))
   }
   // The gauge has been fed those climbs, and nothing else.
   claim every ticks_ago in 0..lag_ticks + average_ticks {
@@ -38,7 +38,7 @@ pub spec fn climb_during(track: [Fix], tick: Int) -> Int {
   }
 }
 
-spec fn rate(millimeters: Int) -> F64 { F64(millimeters) / 1000.0 }
+spec fn in_meters(millimeters: Int) -> F64 { F64(millimeters) / 1000.0 }
 
 pub fn Flight.new(course: Course, heading: F64) -> Flight {
   glider = Glider.on_tow(origin, heading)
@@ -51,11 +51,45 @@ pub fn Flight.ticks(self) -> Size { @track.size - 1 }
 
 pub fn seconds_at(tick: Int) -> F64 { F64(tick) * tick_seconds }
 
+// For claims, which can't call a method that edits.
+fn after_tick(take glider: Glider, controls: Controls, air: Air) -> Glider {
+  glider.fly(controls, air)
+  glider
+}
+
+spec fn air_at(sky: Sky, glider: Glider, tick: Size) -> Air {
+  lift = sky.lift_at(glider.position, in_meters(glider.height), F64(tick) * 0.25)
+  Air { wind: sky.wind, lift: whole(lift * 1000.0) }
+}
+
 // Flies for one tick.
 pub fn Flight.advance(edit self, sky: Sky, controls: Controls) {
   // A result stands, and the tug can't take anyone round a point.
   claim if (old self).is_over() { identical(self, old self) }
   claim if @glider.stage is :towed { @progress.reached == old @progress.reached }
+
+  // The glider obeys these controls, in the sky's air at its own place, height and time.
+  claim if not (old self).is_over() {
+    identical(
+      @glider,
+      after_tick(old @glider, controls, air_at(sky, old @glider, (old self).ticks())),
+    )
+  }
+
+  // The record gains this tick, and its past doesn't change.
+  claim if not (old self).is_over() {
+    @track.size == old @track.size + 1 and identical(@track[..@track.size - 1], old @track)
+  }
+
+  // Only the pilot drops the line, and after that only rising air gains height.
+  claim if not (old self).is_over() {
+    (@glider.stage is :towed) == (old @glider.stage is :towed and not controls.release)
+  }
+
+  claim if @glider.stage is not :towed and @glider.height > old @glider.height {
+    sky.lift_at(old @glider.position, to_meters(old @glider.height), seconds_at((old self).ticks()))
+      > 0.0
+  }
 
   // It's the glider's own position that counts.
   claim if not (old self).is_over() and (old @progress).next_point() is some(point) {
@@ -66,11 +100,17 @@ pub fn Flight.advance(edit self, sky: Sky, controls: Controls) {
   if @is_over() { return }
   height_before = @glider.height
   lift = sky.lift_at(@glider.position, to_meters(height_before), seconds_at(@ticks()))
-  @glider.fly(controls, Air { wind: sky.wind, lift: whole(lift * 1000.0) })
+  @glider.fly(controls, Air { wind: sky.wind, lift: in_millimeters(lift) })
   climb = (@glider.height - height_before) * ticks_per_second
   @gauge.feel(climb)
   if @glider.stage is :free { @progress.visit(@glider.position) }
   @track.push(Fix { glider: @glider, climb: to_meters(climb), reached: @progress.reached })
+}
+
+fn in_millimeters(meters: F64) -> Int {
+  claim if result > 0 { meters > 0.0 }
+
+  whole(meters * 1000.0)
 }
 
 // Where the glider was at a tick, or where its flight ended if that was earlier.
@@ -91,7 +131,7 @@ pub spec fn Flight.is_trail_at(self, now: Int, marks: [Mark]) -> Bool {
           and identical(climb, @track[tick].climb)
           and identical(
             mark.gained_since,
-            rate(@track[now - 10].glider.height - @track[tick].glider.height),
+            in_meters(@track[now - 10].glider.height - @track[tick].glider.height),
           )
       }
   }
@@ -121,10 +161,10 @@ pub fn Flight.trail(self, tick: Size, length: Size) -> List<Mark> {
 // All that the pilot may be told. The gauge, its average and the trail are ten ticks late.
 pub spec fn Flight.may_know(self, sky: Sky, senses: Senses) -> Bool {
   now = @track.size - 1
-  identical(senses.gauge, rate(climb_during(@track, now - 10)))
+  identical(senses.gauge, in_meters(climb_during(@track, now - 10)))
     and identical(
       senses.average,
-      rate(range_list(0, 96).sum(i => climb_during(@track, now - 105 + i)) / 96),
+      in_meters(range_list(0, 96).sum(i => climb_during(@track, now - 105 + i)) / 96),
     )
     and @is_trail_at(now, senses.trail)
     and identical(senses.altimeter, F64(@glider.height.floor_div(10_000) * 10))

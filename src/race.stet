@@ -37,13 +37,19 @@ pub fn Race.new(day: Int) -> Race {
 
 // Flies everyone for one tick. The rivals think once a second.
 pub fn Race.advance(edit self, controls: Controls) {
+  claim never uses Pilot.decide except [Entry.think]
+
+  // Everyone's flight moves on by the same rule in the same sky, and only by their own controls.
+  claim identical(@sky, old @sky) and @entries.size == old @entries.size
+  claim identical(@player, advanced(old @player, @sky, controls))
+  claim every index, entry in @entries {
+    identical(entry.flight, advanced((old @entries)[index].flight, @sky, entry.controls))
+  }
+
   if @tick % ticks_per_second == 0 {
     for index in 0..@entries.size {
       circling = @circling_except(@entries[index].rival)
-      edit entry = @entries[index]
-      if entry.flight.is_over() { continue }
-      entry.controls =
-        entry.pilot.decide(entry.flight.senses(@sky, circling, pilot.remembered_ticks))
+      @entries[index].think(@sky, circling)
     }
   }
 
@@ -52,12 +58,29 @@ pub fn Race.advance(edit self, controls: Controls) {
   @tick += 1
 }
 
+// For claims, which can't call a method that edits.
+fn advanced(take flight: Flight, sky: Sky, controls: Controls) -> Flight {
+  flight.advance(sky, controls)
+  flight
+}
+
+fn Entry.think(edit self, sky: Sky, circling: [Circler]) {
+  // A rival is told only what its own gauge and eyes could tell it.
+  claim before Pilot.decide(_, senses) { (old @flight).may_know(sky, senses) }
+  claim identical(@flight, old @flight)
+
+  if @flight.is_over() { return }
+  @controls = @pilot.decide(@flight.senses(sky, circling, pilot.remembered_ticks))
+}
+
 // Lets the rivals fly on to the end. They all get there, since the lift dies in the evening.
 pub fn Race.run_out(edit self) {
   while not @entries.all(entry => entry.flight.is_over()) { @advance(Controls {}) }
 }
 
 pub fn Race.player_senses(self, trail_ticks: Size) -> Senses {
+  claim @player.may_know(@sky, result)
+
   @player.senses(@sky, @circling_except(none), trail_ticks)
 }
 
@@ -90,6 +113,9 @@ pub fn Race.standings(self) -> List<Standing> {
 }
 
 pub fn outcome_of(flight: Flight) -> Outcome {
+  // Nobody is listed as home without all four points.
+  claim (result is :finished(_)) == (flight.progress.reached == 4)
+
   if flight.progress.is_finished() { return :finished(flight.ticks()) }
   if flight.is_over() { :landed(flight.distance_left()) } else { :flying(flight.distance_left()) }
 }

@@ -1,4 +1,6 @@
 import ./geometry { distance }
+import ./lookout { look_around }
+import ./senses { Mark }
 
 fn after_ticks(day: Int, ticks: Int, controls: Controls) -> Race {
   var race = Race.new(day)
@@ -72,4 +74,77 @@ test "among those still flying, whoever has least to go leads" {
     })
 
   expect lefts.size == 4 and every i in 1..4 { lefts[i - 1] <= lefts[i] }
+}
+
+// What a pilot may know, worked out from the rules and the recorded heights, with no gauge.
+fn plain_senses(race: Race, own: Flight, others: [Flight]) -> Senses {
+  (now, plane, sky) = (race.tick, own.glider, Sky.new(race.day))
+  late = max(now - 10, 0)
+  marks = List.filled_by(min(now, 112) + 1, index => {
+    tick = max(now - 112, 0) + index
+    position = own.track[tick].glider.position
+    if now - tick < 10 { return Mark { position, climb: none, gained_since: 0.0 } }
+    Mark {
+      position,
+      climb: F64(gain(own, tick - 1, tick) * 4) / 1000.0,
+      gained_since: F64(gain(own, tick, late)) / 1000.0,
+    }
+  })
+
+  circling = others
+    .filter(other => not other.is_over() and other.glider.is_circling())
+    .map(other => Circler {
+      position: other.glider.position,
+      height: F64(other.glider.height) / 1000.0,
+    })
+    .filter(other => distance(other.position, plane.position) <= 3000.0)
+  Senses {
+    time: F64(now) / 4.0,
+    stage: plane.stage,
+    position: plane.position,
+    heading: plane.heading,
+    airspeed: plane.airspeed,
+    altimeter: (F64(plane.height) / 10_000.0).floor() * 10.0,
+    gauge: F64(gain(own, late - 1, late) * 4) / 1000.0,
+    average: F64(gain(own, late - 96, late) * 4 / 96) / 1000.0,
+    trail: marks,
+    progress: own.progress,
+    wind: sky.wind,
+    cloud_base: sky.cloud_base,
+    signs: signs.Signs {
+      ..look_around(sky, plane.position, F64(now) / 4.0, []),
+      gliders: circling,
+    },
+  }
+}
+
+fn gain(flight: Flight, from: Int, to: Int) -> Int {
+  flight.track[to].glider.height - flight.track[max(from, 0)].glider.height
+}
+
+test "each rival does just what a pilot would who had only a late gauge and eyes" {
+  set_time_limit(120s)
+  var race = Race.new(each(2, 5)), twins = Rival.all.map(rival => Pilot.new(rival))
+  var wanted = Rival.all.map(_ => Controls {}), sightings = 0
+  while race.tick < 3000 {
+    flights = [race.player] + race.entries.map(entry => entry.flight)
+    if not race.player.is_over() {
+      expect race.player_senses(0).signs == plain_senses(race, flights[0], flights[1..]).signs
+    }
+
+    for index in 0..twins.size {
+      if flights[index + 1].is_over() { continue }
+      senses = plain_senses(race, flights[index + 1], flights[..index + 1] + flights[index + 2..])
+      wanted[index] = twins[index].decide(senses)
+      sightings += senses.signs.gliders.size
+    }
+
+    for _ in 0..4 {
+      race.advance(Controls { steering: :bank(2), release: race.tick > 1200 })
+      expect race.entries.map(entry => entry.controls) == wanted
+      expect race.entries.map(entry => entry.pilot) == twins
+    }
+  }
+
+  expect sightings > 100
 }
