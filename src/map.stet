@@ -1,4 +1,5 @@
-// The map. It's drawn from the player's Senses, so it can't show air that hasn't been felt.
+// The map. It's drawn from the player's Senses and never gets the Race, so it can't show air that
+// hasn't been felt, or a rival that can't be seen.
 import extra/tui { Frame }
 import ./app { Zoom }
 import ./course { Course, point_initial, zone_radius }
@@ -9,7 +10,7 @@ import ./land { Land }
 import ./palette { black, climb_color, course_color, gray, range_color, white }
 import ./picture { Picture, Rgb, rgb }
 import ./pilot { Rival }
-import ./race { Race }
+import ./race { Sighting }
 import ./senses { Mark, Senses }
 import ./signs { Circler, Cloud }
 
@@ -20,10 +21,17 @@ const arrows = ["↑", "↗", "→", "↘", "↓", "↙", "←", "↖"]
 
 pub fn arrow(heading: F64) -> Str { arrows[compass_point(heading)] }
 
-pub fn draw_flight(edit frame: Frame, race: Race, senses: Senses, cruise: Airspeed, zoom: Zoom) {
+pub fn draw_flight(
+  edit frame: Frame,
+  land: Land,
+  senses: Senses,
+  rivals: [Sighting],
+  cruise: Airspeed,
+  zoom: Zoom,
+) {
   range = senses.glide(cruise).range(senses.position, senses.altimeter)
   var picture = framed(frame, zoom, senses.position, senses.progress.course, range)
-  draw_ground(edit picture, race.sky.land)
+  draw_ground(edit picture, land)
   draw_range(edit picture, range)
   for cloud in senses.signs.clouds { draw_cloud(edit picture, cloud) }
   draw_route(edit picture, senses, cruise)
@@ -31,13 +39,7 @@ pub fn draw_flight(edit frame: Frame, race: Race, senses: Senses, cruise: Airspe
   draw_trail(edit picture, senses.trail)
   draw_nose(edit picture, senses)
   for flock in senses.signs.birds { draw_birds(edit picture, flock, senses.time) }
-  for entry in race.entries {
-    position = entry.flight.glider.position
-    if distance(position, senses.position) <= signs.glider_sight and not entry.flight.is_over() {
-      draw_rival(edit picture, entry.rival, position)
-    }
-  }
-
+  for seen in rivals { draw_rival(edit picture, seen.rival, seen.position) }
   draw_player(edit picture, senses.position, senses.heading)
   picture.draw(edit frame)
   draw_scale(edit frame, picture)

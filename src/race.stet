@@ -2,10 +2,11 @@
 import math { tau }
 import ./course { Course }
 import ./flight { Flight }
+import ./geometry { Vec, distance }
 import ./glider { Controls, ticks_per_second, to_meters }
 import ./pilot { Pilot, Rival }
 import ./senses { Senses }
-import ./signs { Circler }
+import ./signs { Circler, glider_sight }
 import ./sky { Sky }
 
 pub data Entry { rival: Rival, flight: Flight, pilot: Pilot, controls: Controls = Controls {} }
@@ -22,6 +23,9 @@ pub type Outcome = finished(ticks: Size) | flying(distance_left: F64) | landed(d
 
 // The player's has no rival.
 pub data Standing { rival: Rival?, outcome: Outcome }
+
+// A rival that the player can see.
+pub data Sighting { rival: Rival, position: Vec }
 
 pub fn Race.new(day: Int) -> Race {
   course = Course.new(day)
@@ -82,6 +86,15 @@ pub fn Race.player_senses(self, trail_ticks: Size) -> Senses {
   claim @player.may_know(@sky, result)
 
   @player.senses(@sky, @circling_except(none), trail_ticks)
+}
+
+pub fn Race.rivals_in_sight(self) -> List<Sighting> {
+  claim every seen in result { distance(@player.glider.position, seen.position) <= 3000.0 }
+
+  @entries
+    .filter(entry => not entry.flight.is_over())
+    .map(entry => Sighting { rival: entry.rival, position: entry.flight.glider.position })
+    .filter(seen => distance(@player.glider.position, seen.position) <= glider_sight)
 }
 
 fn Race.circling_except(self, viewer: Rival?) -> List<Circler> {

@@ -1,5 +1,8 @@
+import ./app { App, Zoom }
 import ./geometry { distance }
 import ./lookout { look_around }
+import ./land { Land }
+import ./screens { screen_of }
 import ./senses { Mark }
 
 fn after_ticks(day: Int, ticks: Int, controls: Controls) -> Race {
@@ -147,4 +150,61 @@ test "each rival does just what a pilot would who had only a late gauge and eyes
   }
 
   expect sightings > 100
+}
+
+// The tests below draw two races that differ only in something hidden, and compare the screens.
+// They're here because only this module can build such a race.
+fn live_screen(take race: Race, zoom: Zoom) -> List<List<screens.Cell>> {
+  screen_of(App { race, zoom, shows_card: false })
+}
+
+// The same wind and clouds' height, but other thermals.
+fn other_air(sky: Sky, day: Int) -> Sky { Sky { ..sky, land: Land { day } } }
+
+test "the live screen is the same whatever the air of the last ten ticks was" {
+  set_time_limit(120s)
+  var race = after_ticks(each(1, 2), 600, Controls {}), compared = 0
+  controls = Controls { steering: :bank(each(0, 2)), release: true }
+  for round in 0..80 {
+    var other = copy race.player
+    for _ in 0..10 {
+      race.advance(controls)
+      other.advance(other_air(race.sky, 100 + round), controls)
+    }
+
+    // The altimeter isn't late, so it may tell two heights apart. Nothing else may.
+    (here, there) = (race.player.glider.height, other.glider.height)
+    if (here - there).abs() < 500 or here / 10_000 != there / 10_000 { continue }
+    zoom = Zoom.all[compared % Zoom.all.size]
+    expect live_screen(race, zoom) == live_screen(Race { ..race, player: other }, zoom)
+    compared += 1
+  }
+
+  expect compared >= 8
+}
+
+fn map_of(screen: [List<screens.Cell>]) -> List<List<screens.Cell>> {
+  screen[1..22].map(row => copy row[..52])
+}
+
+test "a rival is on the map just when it's flying within 3 km" {
+  set_time_limit(120s)
+  var race = after_ticks(1, 400, Controls {}), shown = 0, hidden = 0
+  for _ in 0..40 {
+    for _ in 0..150 { race.advance(Controls {}) }
+    alone = map_of(live_screen(Race { ..race, entries: [] }, :course))
+    for entry in race.entries {
+      gap = distance(entry.flight.glider.position, race.player.glider.position)
+      is_drawn = map_of(live_screen(Race { ..race, entries: [entry] }, :course)) != alone
+      if gap > 3000.0 or entry.flight.is_over() {
+        expect not is_drawn
+        hidden += 1
+      } else if gap > 700.0 {  // Any nearer, it may be under the player's own arrow.
+        expect is_drawn
+        shown += 1
+      }
+    }
+  }
+
+  expect shown >= 10 and hidden >= 10
 }

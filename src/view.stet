@@ -10,6 +10,7 @@ import ./map
 import ./palette { range_color, white }
 import ./panel { run }
 import ./replay { Replay }
+import ./sky
 
 // This runs again after every key or timer, so change the state only inside a handler, such as
 // `if ui.is_pressed(…)` or `if ui.every(…)`.
@@ -50,7 +51,20 @@ fn card(app: App) {
 }
 
 fn cockpit(app: App) {
+  // The live screen never works out the lift, and is handed only what the player may know.
+  claim never uses sky.lift_among
+  spec known = app.race.player_senses(map.trail_ticks)
+  claim before map.draw_flight(_, _, told, seen) {
+    identical(told, known) and identical(seen, app.race.rivals_in_sight())
+  }
+
+  claim before panel.draw_instruments(_, told) { identical(told, known) }
+  claim before panel.draw_scope(_, told) { identical(told, known) }
+  claim before panel.course_bar(told) { identical(told, known) }
+  claim before panel.advice(told) { identical(told, known) }
+
   senses = app.race.player_senses(map.trail_ticks)
+  rivals = app.race.rivals_in_sight()
   ui.canvas(height: :fixed(1), (edit frame) => {
     title = " Day {app.race.day}  {format.clock(app.race.player.ticks()).pad_start(5)}  "
     state = pace_text(app).pad_start(7) + " "
@@ -64,7 +78,14 @@ fn cockpit(app: App) {
   })
 
   beside_map(
-    (edit frame) => map.draw_flight(edit frame, app.race, senses, app.helm.cruise, app.zoom),
+    (edit frame) => map.draw_flight(
+      edit frame,
+      app.race.sky.land,
+      senses,
+      rivals,
+      app.helm.cruise,
+      app.zoom,
+    ),
     () => {
       ui.canvas(
         height: :fixed(panel.instrument_rows),
