@@ -2,7 +2,7 @@ import ./app { App, Zoom }
 import ./geometry { distance }
 import ./lookout { look_around }
 import ./land { Land }
-import ./screens { screen_of }
+import ./screens { map_of, screen_of }
 import ./senses { Mark }
 
 fn after_ticks(day: Int, ticks: Int, controls: Controls) -> Race {
@@ -181,10 +181,6 @@ test "the live screen is the same whatever the air of the last ten ticks was" {
   }
 
   expect compared >= 8
-}
-
-fn map_of(screen: [List<screens.Cell>]) -> List<List<screens.Cell>> {
-  screen[1..22].map(row => copy row[..52])
 }
 
 test "a rival is on the map just when it's flying within 3 km" {

@@ -2,6 +2,10 @@
 import extra/term_ui as ui
 import extra/tui { Color, Frame, Style }
 import ./app { App }
+import ./geometry { Vec }
+import ./land { Land }
+import ./map
+import ./picture { Picture, Rgb }
 import ./view
 
 pub data Cell { char: Char, style: Style }
@@ -16,4 +20,50 @@ pub fn cells_of(frame: Frame) -> List<List<Cell>> {
   frame.runs().map(row => row.flat_map(run => {
     run.text.char_list().map(char => Cell { char, style: run.style })
   }))
+}
+
+// The map's part of the live screen.
+pub fn map_of(screen: [List<Cell>]) -> List<List<Cell>> { screen[1..22].map(row => copy row[..52]) }
+
+// Tows for this many ticks, and then lets go and glides for the next point.
+pub fn gliding(day: Int, tow_ticks: Int, glide_ticks: Int) -> App {
+  var app = App.new(day)
+  app.shows_card = false
+  for tick in 0..tow_ticks + glide_ticks {
+    if tick == tow_ticks { app.helm.release() }
+    if app.replay is none { app.beat() }
+  }
+
+  app
+}
+
+// A pixel is half a cell. It has no color if dots or a label cover the cell.
+pub data Pixel { place: Vec, ground: Rgb, shown: Color?, cell: Cell }
+
+// Says where each pixel of these cells is, given a blank picture with the same framing.
+pub fn pixels_of(cells: [List<Cell>], take picture: Picture, land: Land) -> List<Pixel> {
+  var pixels = List<Pixel>()
+  map.draw_ground(edit picture, land)
+  picture.paint((place, ground) => {
+    (y, x) = (pixels.size / cells[0].size, pixels.size % cells[0].size)
+    cell = cells[y / 2][x]
+    shown: Color? = match cell.char {
+      '▀' if y % 2 == 0 => cell.style.color
+      '▀' | ' ' => cell.style.background
+      else => none
+    }
+
+    pixels.push(Pixel { place, ground, shown, cell })
+    ground
+  })
+
+  pixels
+}
+
+pub fn Cell.has_dots_of(self, color: Rgb) -> Bool {
+  @char is '⠁'..='⣿' and @style.color == color.color()
+}
+
+pub fn text_of(screen: [List<Cell>]) -> Text {
+  screen.map(row => row.map(cell => "{cell.char}").join("")).join("\n")
 }

@@ -4,6 +4,7 @@ import extra/tui { Frame, Run }
 import ./app { App, Pace }
 import ./cards
 import ./format
+import ./glide { Glide }
 import ./glider
 import ./hindsight
 import ./map
@@ -62,6 +63,22 @@ fn cockpit(app: App) {
   claim before panel.draw_scope(_, told) { identical(told, known) }
   claim before panel.course_bar(told) { identical(told, known) }
   claim before panel.advice(told) { identical(told, known) }
+
+  // Whatever shows the range works it out for the real wind, the chosen speed and the altimeter.
+  spec plane = app.race.player.glider
+  spec glide = Glide { wind: app.race.sky.wind, airspeed: plane.airspeed, cruise: app.helm.cruise }
+  spec legs_left = app.race.player.progress.legs_from(plane.position)
+  claim before map.draw_range(_, range) {
+    identical(range, glide.range(plane.position, known.altimeter))
+  }
+
+  claim before Glide.spare_height(used, legs, height) {
+    identical(used, glide) and identical(legs, legs_left) and identical(height, known.altimeter)
+  }
+
+  claim before Glide.distance_along(used, legs, height) {
+    identical(used, glide) and identical(legs, legs_left) and identical(height, known.altimeter)
+  }
 
   senses = app.race.player_senses(map.trail_ticks)
   rivals = app.race.rivals_in_sight()
