@@ -114,7 +114,15 @@ fn in_millimeters(meters: F64) -> Int {
 }
 
 // Where the glider was at a tick, or where its flight ended if that was earlier.
-pub fn Flight.fix_at(self, tick: Size) -> Fix { @track[min(tick, @ticks())] }
+pub fn Flight.fix_at(self, tick: Size) -> Fix {
+  claim if tick < @track.size {
+    identical(result, @track[tick])
+  } else {
+    identical(result.glider, @glider)
+  }
+
+  @track[min(tick, @ticks())]
+}
 
 pub fn Flight.distance_left(self) -> F64 { @progress.distance_left(@glider.position) }
 

@@ -49,7 +49,7 @@ pub fn pixels_of(cells: [List<Cell>], take picture: Picture, land: Land) -> List
     cell = cells[y / 2][x]
     shown: Color? = match cell.char {
       '▀' if y % 2 == 0 => cell.style.color
-      '▀' | ' ' => cell.style.background
+      '▀' | ' ' if not cell.style.bold => cell.style.background  // A label's spaces are bold.
       else => none
     }
 

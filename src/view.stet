@@ -130,6 +130,15 @@ fn cockpit(app: App) {
 }
 
 fn replay_screen(app: App, replay: Replay) {
+  // The air that's shown is the race's, at the replay's moment and the height that was flown then.
+  spec then = F64(replay.tick) * 0.25
+  spec height = F64(app.race.player.fix_at(replay.tick).glider.height) / 1000.0
+  claim before sky.Sky.core_of(air, _, _, time) {
+    identical(air, app.race.sky) and identical(time, then)
+  }
+
+  claim before sky.Sky.cores_near(_, _, _, at, _) { identical(at, height) }
+
   ui.canvas(
     height: :percent(17),
     (edit frame) => hindsight.draw_barogram(edit frame, app.race, replay),

@@ -1,0 +1,155 @@
+// These tests compare the replay's screen with notes that were taken during the flight.
+import ./app { App }
+import ./glider { Glider }
+import ./pilot { Rival }
+import ./screens { Cell, Pixel, pixels_of, screen_of, text_of }
+
+data Note { player: Glider, gauge: F64, rivals: List<Glider> }
+
+fn note(race: Race) -> Note {
+  Note {
+    player: race.player.glider,
+    gauge: race.player_senses(0).gauge,
+    rivals: race.entries.map(entry => entry.flight.glider),
+  }
+}
+
+// Tows, circles for a while, and glides until it lands. There's a note for every tick.
+fn noted_flight(day: Int) -> (App, List<Note>) {
+  var app = App.new(day)
+  var notes: List<Note> = [note(app.race)]
+  while app.replay is none {
+    if app.race.tick == 700 { app.helm.release() }
+    if app.race.tick == 900 { app.helm.toggle_circle() }
+    if app.race.tick == 1100 { app.helm.go() }
+    app.beat()
+    notes.push(note(app.race))
+  }
+
+  app.shows_card = false
+  (app, notes)
+}
+
+fn screen_at(take app: App, tick: Int) -> List<List<Cell>> {
+  if edit app.replay is some(replay) { replay.seek(tick - replay.tick) }
+  screen_of(app)
+}
+
+// The bottom row is left out, since the scale is over it.
+fn map_pixels(screen: [List<Cell>], race: Race, center: Vec) -> List<Pixel> {
+  picture = Picture.new(Frame.new((52, 18)), center, 5600.0)
+  var pixels = pixels_of(screen[4..22].map(row => copy row[..52]), picture, race.sky.land)
+  pixels.truncate(52 * 34)
+  pixels
+}
+
+test "the replay's map shows the lift that a glider would have met in each place" {
+  set_time_limit(120s)
+  day = each(1, 7)
+  (app, notes) = noted_flight(day)
+  sky = Sky.new(day)
+  var rising = 0, sinking = 0
+  for tick in 150..notes.size - 1 by 211 {
+    (plane, time) = (notes[tick].player, F64(tick) / 4.0)
+    clouds = look_around(sky, plane.position, time, []).clouds
+    for pixel in map_pixels(screen_at(app, tick), app.race, plane.position) {
+      shown = pixel.shown else continue
+      if clouds.any(cloud => distance(cloud.position, pixel.place) < cloud.radius * 1.3 + 100.0) {
+        continue
+      }
+
+      lift = sky.lift_at(pixel.place, F64(plane.height) / 1000.0, time)
+      expect shown == tinted(pixel.ground.mix(black, 0.55), lift).color()
+      :rgb(red, _, blue) = shown else panic("the map is in true color")
+      if lift > 2.5 {
+        expect red > 200 and red > blue
+        rising += 1
+      } else if lift < -0.6 {
+        expect blue > red
+        sinking += 1
+      }
+    }
+  }
+
+  expect rising > 20 and sinking > 20
+}
+
+test "the replay's scope shows the lift around the glider" {
+  (app, notes) = noted_flight(7)
+  var stirred = 0
+  for tick in 700..notes.size - 1 by 53 {
+    plane = notes[tick].player
+    trail = app.race.player.trail(tick, panel.scope_ticks)
+    center = panel.scope_center(trail, plane.position, app.race.sky.wind)
+    cells = screen_at(app, tick)[8..18].map(row => copy row[52..])
+    for pixel in pixels_of(
+      cells,
+      Picture.new(Frame.new((28, 10)), center, 450.0),
+      app.race.sky.land,
+    ) {
+      shown = pixel.shown else continue
+      lift = Sky.new(7).lift_at(pixel.place, F64(plane.height) / 1000.0, F64(tick) / 4.0)
+      expect shown == (tinted(black, lift) * 0.55).color()
+      if lift.abs() > 0.5 { stirred += 1 }
+    }
+  }
+
+  expect stirred > 100
+}
+
+test "the replay shows each glider where it was, and what the gauge said then" {
+  (app, notes) = noted_flight(each(1, 7))
+  var rivals_seen = 0
+  for tick in 5..notes.size - 1 by 97 {
+    screen = screen_at(app, tick)
+    (then, text) = (notes[tick], text_of(screen))
+    climb = F64(then.player.height - notes[tick - 1].player.height) * 4.0 / 1000.0
+    expect text.contains("Time   {format.clock(tick)} of {format.clock(notes.size - 1)}")
+    expect text.contains("Height {(then.player.height + 500) / 1000} m")
+    expect text.contains("Climb  {format.rate(climb)}  gauge {format.rate(then.gauge)}")
+
+    pixels = map_pixels(screen, app.race, then.player.position)
+    expect is_marked_near(pixels, map.arrow(then.player.heading), then.player.position)
+    for index, rival in then.rivals {
+      // A glider that's close to another may be hidden under it.
+      others = [then.player] + then.rivals[..index] + then.rivals[index + 1..]
+      is_clear = others.all(other => distance(other.position, rival.position) > 400.0)
+      is_near_miss =
+        app.replay?.debrief.misses.any(miss => (miss.tick - tick).abs() <= 80) else false
+      if is_clear and not is_near_miss and distance(rival.position, then.player.position) < 2200.0 {
+        expect is_marked_near(pixels, Rival.all[index].title.first_bytes(1), rival.position)
+        rivals_seen += 1
+      }
+    }
+  }
+
+  expect rivals_seen >= 10
+}
+
+// A pixel is 156 m wide.
+fn is_marked_near(pixels: [Pixel], mark: Str, place: Vec) -> Bool {
+  pixels.any(pixel => "{pixel.cell.char}" == mark and distance(pixel.place, place) < 112.0)
+}
+
+test "the replay's trail runs where the glider had been, and has the colors of its climbs" {
+  (app, notes) = noted_flight(7)
+  tick = each(850, 1400)
+  pixels = map_pixels(screen_at(app, tick), app.race, notes[tick].player.position)
+  var count = 0
+  for earlier in tick - 130..tick - 40 {
+    place = notes[earlier].player.position
+    pixel = pixels.min_by(pixel => distance(pixel.place, place)) else panic("the map isn't empty")
+    if pixel.cell.char is not '⠁'..='⣿' { continue }
+
+    // A cell takes the color of the latest of the ticks that were in it.
+    expect any later in earlier..=tick - 10 {
+      climb = F64(notes[later].player.height - notes[later - 1].player.height) * 4.0 / 1000.0
+      distance(notes[later].player.position, place) < 350.0
+        and pixel.cell.has_dots_of(climb_color(climb))
+    }
+
+    count += 1
+  }
+
+  expect count > 45
+}
