@@ -36,6 +36,16 @@ pub fn App.next_zoom(edit self) { @zoom = Zoom.all[(Int(@zoom) + 1) % Zoom.all.s
 
 // Moves the race or the replay on by one beat of its pace.
 pub fn App.beat(edit self) {
+  // Time alone never drops the line, or opens the replay on a flight that's still going on.
+  claim identical(@helm, old @helm)
+  claim if old @race.player.glider.stage is :towed and not @helm.has_released {
+    @race.player.glider.stage is :towed
+  }
+
+  claim if old @replay is none and @replay is not none {
+    @race.player.is_over() and every entry in @race.entries { entry.flight.is_over() }
+  }
+
   if edit @replay is some(replay) { return replay.seek(@pace.ticks) }
   for _ in 0..@pace.ticks {
     point = @race.player.progress.next_point() else panic("the flight would be over")

@@ -42,6 +42,9 @@ pub fn Race.new(day: Int) -> Race {
 // Flies everyone for one tick. The rivals think once a second.
 pub fn Race.advance(edit self, controls: Controls) {
   claim never uses Pilot.decide except [Entry.think]
+  claim if old @player.glider.stage is :towed and not controls.release {
+    @player.glider.stage is :towed
+  }
 
   // Everyone's flight moves on by the same rule in the same sky, and only by their own controls.
   claim identical(@sky, old @sky) and @entries.size == old @entries.size
@@ -79,6 +82,9 @@ fn Entry.think(edit self, sky: Sky, circling: [Circler]) {
 
 // Lets the rivals fly on to the end. They all get there, since the lift dies in the evening.
 pub fn Race.run_out(edit self) {
+  claim every entry in @entries { entry.flight.is_over() }
+  claim if (old @player).is_over() { identical(@player, old @player) }
+
   while not @entries.all(entry => entry.flight.is_over()) { @advance(Controls {}) }
 }
 

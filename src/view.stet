@@ -6,6 +6,7 @@ import ./cards
 import ./format
 import ./glide { Glide }
 import ./glider
+import ./helm
 import ./hindsight
 import ./map
 import ./palette { range_color, white }
@@ -16,6 +17,9 @@ import ./sky
 // This runs again after every key or timer, so change the state only inside a handler, such as
 // `if ui.is_pressed(…)` or `if ui.every(…)`.
 pub fn show(edit app: App) {
+  claim before helm.Helm.release(_) { last ui.is_pressed(key) returned true and key == :char(' ') }
+  claim never uses Replay.new except [App.beat]
+
   if ui.is_pressed(:char('q')) { ui.quit() }
   if app.shows_card {
     card_keys(edit app)

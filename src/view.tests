@@ -71,6 +71,21 @@ test "only Space drops the line, and then the keys fly the glider" {
   expect game.app.race.player.glider.airspeed == 120 and game.app.race.player.glider.pull.abs() < 5
 }
 
+test "no other key drops the line or opens the replay, and nor does a long wait" {
+  var game = start(1)
+  game.skip(100)
+  typed = List.filled_by(94, index => "{Char(u8(index + 33))}")
+  for key in typed + ["\r", "\t", "\x7f", left, "\x1b[C", up, down] {
+    var pressed = Game { app: game.app, session: ui.Session.new((20, 8)) }
+    pressed.press(key)
+    pressed.skip(4)
+    expect pressed.app.race.player.glider.stage is :towed and pressed.app.replay is none
+  }
+
+  game.skip(8000)
+  expect game.app.race.player.glider.stage is :towed and game.app.replay is none
+}
+
 test "the course view shows every point" {
   var game = start(each(1..5))
   game.skip(200)
