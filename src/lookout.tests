@@ -41,3 +41,13 @@ test "a distant glider can't be seen" {
   far = Circler { position: vec(0.0, 3100.0), height: 500.0 }
   expect look_around(Sky.new(1), origin, 0.0, [near, far]).gliders == [near]
 }
+
+test "every cloud within 7 km is seen, and every flock within 2 km" (day: u32, time: Time) {
+  sky = Sky.new(day)
+  thermals = sky.thermals_near(origin, 12_000.0, 0.0, F64(time))
+  clouds = thermals.filter_map(thermal => cloud_over(sky, thermal, F64(time)))
+  birds = thermals.filter_map(thermal => birds_in(sky, thermal, F64(time)))
+  seen = look_around(sky, origin, F64(time), [])
+  expect seen.clouds == clouds.filter(cloud => cloud.position.length() <= 7000.0)
+  expect seen.birds == birds.filter(flock => flock.position.length() <= 2000.0)
+}

@@ -70,3 +70,66 @@ test "the course is drawn in the range's color as far as the glide goes, and no 
 
   expect blue > 0
 }
+
+test "the course stays blue round a turning point, until the glide's height is spent" {
+  var frame = Frame.new((52, 21))
+  square = Course { points: [vec(0.0, 3400.0), vec(19_000.0, 3000.0), origin, origin] }
+  senses = Senses {
+    ..gliding(1, 0, 0).race.player_senses(0),
+    altimeter: 400.0,
+    wind: origin,
+    progress: course.Progress.new(square),
+  }
+
+  var picture = Picture.new(frame, vec(3000.0, 3000.0), 4200.0)
+  draw_route(edit picture, senses, 80)
+  picture.draw(edit frame)
+
+  // 400 m, less two turns, is 7 km at 20 to 1, of which 3 km go on the first leg.
+  blue = pixels_of(screens.cells_of(frame), picture, Land { day: 1 })
+    .filter(pixel => pixel.cell.has_dots_of(range_color))
+  farthest = blue.max_by(pixel => pixel.place.x) else panic("none of it is blue")
+  expect 3700.0 < farthest.place.x < 4100.0
+}
+
+fn pixel_at(pixels: [Pixel], place: Vec) -> Pixel {
+  pixels.min_by(pixel => distance(pixel.place, place)) else panic("the map isn't empty")
+}
+
+test "the live trail has the colors that the gauge has shown" {
+  app = at_cruise(gliding(each(1..=3), 600, 200), 110, :close)
+  (track, pixels) = (app.race.player.track, shown_pixels(app))
+  for tick in 690..770 {
+    cell = pixel_at(pixels, track[tick].glider.position).cell
+    if cell.char is 'I' | 'M' | 'O' { continue }  // A rival is over it.
+    expect any later in tick..tick + 20 { cell.has_dots_of(climb_color(track[later].climb)) }
+  }
+}
+
+test "the live map shows the young clouds, the birds and the next point" {
+  var clouds = 0, flocks = 0
+  for day in 1..=6 {
+    app = at_cruise(gliding(day, 900, 0), 80, :near)
+    (senses, pixels) = (app.race.player_senses(0), shown_pixels(app))
+    for cloud in senses.signs.clouds {
+      if cloud.look is not :young or distance(cloud.position, senses.position) > 2400.0 { continue }
+      :rgb(_, _, blue) = pixel_at(pixels, cloud.position).cell.style.background else continue
+      if blue >= 140 { clouds += 1 }
+    }
+
+    for flock in senses.signs.birds {
+      expect pixels.any(
+        pixel => pixel.cell.char is 'v' | '^' and distance(pixel.place, flock.position) < 300.0
+      )
+      flocks += 1
+    }
+
+    wide = shown_pixels(at_cruise(app, 80, :course))
+    for index, point in senses.progress.course.points[..3] {
+      expect pixel_at(wide, point).cell.style.color
+        == (if index == 0 { course_color } else { gray }).color()
+    }
+  }
+
+  expect clouds >= 2 and flocks >= 2
+}

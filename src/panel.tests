@@ -1,0 +1,53 @@
+import ./geometry { vec }
+import ./screens { gliding, screen_of, text_of }
+
+test "the needle and the figure both show the late gauge" {
+  var lit_in_all = 0
+  for ticks in [5, 11, 60, 405, 415] {
+    app = gliding(1, min(ticks, 400), max(ticks - 400, 0))
+    felt = app.race.player.track[max(ticks - 10, 0)].climb
+    screen = screen_of(app)
+    expect text_of(screen).contains("Climb  {format.rate(felt)}  average")
+
+    // There are twelve cells to each side, for up to 5 m/s.
+    (sink, lift) = (screen[2][53..65], screen[2][66..78])
+    lit = lift.count(cell => cell.char == '█') - sink.count(cell => cell.char == '█')
+    expect lit == whole(felt * 12.0 / 5.0).clamp(-12, 12)
+    lit_in_all += lit.abs()
+  }
+
+  expect lit_in_all > 20
+}
+
+test "the wind's arrow points the way that it blows" {
+  app = gliding(1, 0, 0)
+  var frame = Frame.new((28, instrument_rows))
+  draw_instruments(
+    edit frame,
+    Senses { ..app.race.player_senses(0), wind: vec(2.5, 0.0) },
+    app.helm,
+  )
+  expect frame.text().contains("Wind   → 9 km/h")
+}
+
+test "the bar is blue for as much of the course as the glide covers" {
+  app = gliding(1, 0, 0)
+  square = course.Course {
+    points: [vec(0.0, 10_400.0), vec(0.0, 20_400.0), vec(0.0, 30_400.0), vec(0.0, 40_400.0)],
+  }
+
+  senses = Senses {
+    ..app.race.player_senses(0),
+    altimeter: 500.0,
+    wind: origin,
+    progress: course.Progress.new(square),
+  }
+
+  // At 110 km/h, 500 m less a turn is 7.7 km, and each cell is a kilometer.
+  expect course_bar(senses, app.helm, 40).count(cell => cell.style == ink(range_color)) == 7
+}
+
+test "a mark slides downwind on the scope as the glider climbs, as its thermal leans" {
+  mark = Mark { position: origin, climb: 2.0, gained_since: 42.0 }
+  expect mark.aligned(vec(3.0, 0.0)) == vec(30.0, 0.0)
+}
