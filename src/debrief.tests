@@ -1,6 +1,7 @@
 import ./course { Course }
 import ./glider { Controls }
 import ./race { Race }
+import ./sky { Thermal }
 
 // Tows for 150 seconds, and then glides straight on until it lands.
 fn straight_glide(day: Int) -> Flight {
@@ -39,4 +40,95 @@ test "a thermal that was climbed in isn't missed" {
   for miss in debrief.misses {
     expect not (miss.distance < 150.0 and flight.track[miss.tick].glider.is_circling())
   }
+}
+
+// The rule in NOTES.md, a thermal at a time. Each miss is given by its tick and its center.
+fn plain_misses(flight: Flight, sky: Sky) -> List<(Int, Vec)> {
+  var thermals = List<Thermal>(), misses = List<(Int, Vec)>()
+  for tick in 0..=flight.ticks() by 100 {
+    for thermal in sky.thermals_near(
+      flight.track[tick].glider.position,
+      4000.0,
+      0.0,
+      F64(tick) / 4.0,
+    ) {
+      thermals.push_unique(thermal)
+    }
+  }
+
+  for thermal in thermals {
+    var seconds_circled = 0, passes = List<(F64, Int, Vec)>()
+    for tick in 0..=flight.ticks() by 4 {
+      plane = flight.track[tick].glider
+      height = F64(plane.height) / 1000.0
+      core = sky.core_of(thermal, height, F64(tick) / 4.0)
+      gap = distance(plane.position, core.center)
+      if plane.is_circling() and gap < core.radius { seconds_circled += 1 }
+
+      // A circle at two steps of bank is 68 m in radius, and sinks at 1.287 m/s.
+      climb = lift_among([core], core.center + vec(0.0, 68.0)) - 1.287
+      if climb >= 1.5 and gap <= 900.0 and height < sky.cloud_base - 250.0 {
+        passes.push((gap, tick, core.center))
+      }
+    }
+
+    (_, tick, center) = passes.min_by(pass => pass.0) else continue
+    if seconds_circled < 30 { misses.push((tick, center)) }
+  }
+
+  misses
+}
+
+test "the misses are just those that the rule names, each where it was closest" {
+  set_time_limit(120s)
+  var race = Race.new(each(1..=3))
+  race.run_out()
+  for flight in race.entries.map(entry => entry.flight) + [straight_glide(race.day)] {
+    misses = Debrief.of(flight, race.sky).misses
+    plain = plain_misses(flight, race.sky)
+    expect misses.size == plain.size and misses.all(miss => plain.has((miss.tick, miss.center)))
+    expect misses.map(miss => miss.tick).is_sorted()
+  }
+}
+
+test "half a minute of circling in a thermal is using it, and twenty seconds isn't" {
+  sky = Sky.new(7)
+  first = Debrief.of(straight_glide(7), sky).misses.first_where(miss => miss.tick > 600)
+    else panic("day 7 has misses")
+  (seconds, is_missed) = each((20, true), (40, false))
+  var flight = Flight.new(Course.new(7), 0.0), circled = 0
+  while not flight.is_over() {
+    is_there = circled > 0 or distance(flight.glider.position, first.center) < 60.0
+    steering: glider.Steering = if not is_there {
+      :toward(first.center)
+    } else if circled < seconds * 4 {
+      :bank(2)
+    } else {
+      :bank(0)
+    }
+
+    if is_there and flight.ticks() >= 600 { circled += 1 }
+    flight.advance(sky, Controls { steering, cruise: 80, release: flight.ticks() >= 600 })
+  }
+
+  debrief = Debrief.of(flight, sky)
+  expect debrief.misses.any(miss => distance(miss.center, first.center) < 300.0) == is_missed
+}
+
+test "the debrief has the real height of release, and the real gain from circling" {
+  var flight = Flight.new(Course.new(1), 0.0), released_at = 0, gain = 0
+  while not flight.is_over() {
+    (tick, before) = (flight.ticks(), flight.glider.height)
+    if tick == 600 { released_at = before }
+    flight.advance(Sky.new(1), Controls {
+      steering: :bank(if 700 < tick < 900 { 3 } else { 0 }),
+      release: tick >= 600,
+    })
+
+    if flight.glider.is_circling() { gain += flight.glider.height - before }
+  }
+
+  debrief = Debrief.of(flight, Sky.new(1))
+  expect debrief.release_height == F64(released_at) / 1000.0
+  expect gain != 0 and debrief.circling_gain.is_near(F64(gain) / 1000.0, 0.001)
 }

@@ -2,7 +2,7 @@
 import extra/tui { Frame, Run }
 import ./app { Zoom }
 import ./debrief { Miss }
-import ./flight { seconds_at }
+import ./flight { Flight, seconds_at }
 import ./format
 import ./gauge
 import ./geometry { Vec, distance, origin, vec, whole }
@@ -20,6 +20,12 @@ import ./sky { Sky, lift_among }
 const miss_color = rgb(255, 215, 90)
 
 pub fn draw_map(edit frame: Frame, race: Race, replay: Replay, zoom: Zoom) {
+  // No trail runs on past the replay's moment, and the columns are cut at the player's height.
+  claim before Flight.trail(_, tick, _) { tick == replay.tick }
+  claim before draw_columns(_, _, at, _) {
+    identical(at, to_meters(race.player.fix_at(replay.tick).glider.height))
+  }
+
   fix = race.player.fix_at(replay.tick)
   (position, height, time) =
     (fix.glider.position, to_meters(fix.glider.height), seconds_at(replay.tick))

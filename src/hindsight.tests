@@ -153,3 +153,48 @@ test "the replay's trail runs where the glider had been, and has the colors of i
 
   expect count > 45
 }
+
+test "the replay marks the point that was next at the time" {
+  var (app, _) = noted_flight(1)
+  app.zoom = :course
+  course = app.race.player.progress.course
+  rounded = app.race.player.track.find_where(
+    fix => distance(fix.glider.position, course.points[0]) <= 400.0
+  ) else panic("this flight rounds the first point")
+  (tick, next) = each((rounded - 300, '1'), (rounded + 1, '2'))
+  labels = screen_at(app, tick)[4..21]
+    .flat_map(row => copy row[..52])
+    .filter(
+      cell => cell.char is '1'..='3' | 'H' and cell.style.color == palette.course_color.color()
+    )
+  expect labels.map(cell => cell.char) == [next]
+}
+
+test "a miss is ringed where it was, and is said to be on the side that it was" {
+  var sides = Set<Bool>()
+  for day in 1..=6 {
+    (app, notes) = noted_flight(day)
+    for miss in (app.replay?.debrief.misses else panic("the flight is over")) {
+      if miss.distance < 300.0 { continue }
+      (plane, screen) = (notes[miss.tick].player, screen_at(app, miss.tick))
+      ring = map_pixels(screen, app.race, plane.position)
+        .filter(pixel => pixel.cell.has_dots_of(miss_color))
+      expect ring.size > 10
+      expect ring.all(pixel => (distance(pixel.place, miss.center) - 380.0).abs() < 300.0)
+      is_right = geometry.along(plane.heading).cross(miss.center - plane.position) < 0.0
+      expect text_of(screen).contains(if is_right { "m to your right." } else { "m to your left." })
+      sides.add(is_right)
+    }
+  }
+
+  expect sides.size == 2
+}
+
+test "the barogram is highest where the flight was" {
+  (app, notes) = noted_flight(7)
+  peak = notes.find_max_by(note => note.player.height) else panic("there are notes")
+  screen = screen_at(app, 0)
+  expect screen[0][peak * 80 / notes.size].char is '⠁'..='⣿' | '▾'
+  expect screen[3][peak * 80 / notes.size].char is not '⠁'..='⣿'
+  expect screen[3][0].char is '⠁'..='⣿' and screen[3][79].char is '⠁'..='⣿'
+}
