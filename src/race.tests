@@ -4,6 +4,8 @@ import ./lookout { look_around }
 import ./land { Land }
 import ./screens { map_of, screen_of }
 import ./senses { Mark }
+import ./cards
+import ./debrief
 
 fn after_ticks(day: Int, ticks: Int, controls: Controls) -> Race {
   var race = Race.new(day)
@@ -203,4 +205,39 @@ test "a rival is on the map just when it's flying within 3 km" {
   }
 
   expect shown >= 10 and hidden >= 10
+}
+
+test "a finisher passed each point in order, and is timed from takeoff to the last" {
+  var race = Race.new(each(1, 2))
+  race.run_out()
+  for entry in race.entries {
+    var points = 0, home_at = 0
+    for tick, fix in entry.flight.track {
+      point = Course.new(race.day).points.get(points) else break
+      if fix.glider.stage is :free and distance(fix.glider.position, point) <= 400.0 {
+        (points, home_at) = (points + 1, tick)
+      }
+
+      expect fix.reached == points
+    }
+
+    outcome = race.standings().first_where(standing => standing.rival == entry.rival)?.outcome
+    if points == 4 {
+      expect outcome == :finished(home_at)
+    } else {
+      expect outcome is some(:landed(_))
+    }
+  }
+}
+
+test "the player wins a dead heat, and the results give the right place" {
+  var race = Race.new(1)
+  race.run_out()
+  place = each(0..3)
+  rival = race.standings()[place].rival
+  tied = race.entries.first_where(entry => entry.rival == rival) else panic("three rivals finish")
+  heat = Race { ..race, player: tied.flight }
+  expect heat.standings()[place].rival is none and heat.standings()[place + 1].rival == rival
+  words = cards.results(heat, debrief.Debrief.of(heat.player, heat.sky))
+  expect words[0][0].text == ["You won the day!", "You came second.", "You came third."][place]
 }
