@@ -20,6 +20,8 @@ pub fn Helm.release(edit self) { @has_released = true }
 
 // Banks one step to the left (-1) or to the right (1). On tow, the tug does the steering.
 pub fn Helm.lean(edit self, side: Int) {
+  claim @has_released == old @has_released
+
   if not @has_released { return }
   bank = ((@bank else 0) + side).clamp(-3, 3)
   @bank = bank
@@ -29,15 +31,23 @@ pub fn Helm.lean(edit self, side: Int) {
 // Levels the wings from a circle, and otherwise circles. Leveling for a moment is how a circle is
 // moved toward better lift.
 pub fn Helm.toggle_circle(edit self) {
+  claim @has_released == old @has_released
+
   if not @has_released { return }
   bank = @bank else 0
   if bank.abs() == 1 { @last_circle = bank * 2 }
   @bank = if bank.abs() >= 2 { 0 } else { @last_circle }
 }
 
-pub fn Helm.go(edit self) { @bank = none }
+pub fn Helm.go(edit self) {
+  claim @has_released == old @has_released
+
+  @bank = none
+}
 
 pub fn Helm.change_cruise(edit self, steps: Int) {
+  claim @has_released == old @has_released
+
   @cruise = (@cruise + steps * speed_step).clamp(slowest_cruise, fastest_cruise)
 }
 
