@@ -32,6 +32,7 @@
 - The altimeter reads in steps of 10 m, rounded down, so that it can't stand in for the gauge.
 - The range sets aside some 20 seconds of height for turning onto each leg. It doesn't allow for sink.
   Below 70 m nothing is marked, since a place close by can take more than a whole circle to reach.
+  The Glide line still counts that height, since it only has to get within 400 m of home.
 - A thermal is missed if it would have given 1.5 m/s at the player's height, came within 900 m while
   the player was at least 250 m below the clouds, and was circled in for less than 30 seconds.
 - When the player's flight ends, the rivals' are flown out at once, so the results are final.

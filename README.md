@@ -33,18 +33,43 @@ It needs a UTF-8 terminal with 256 colors or more, and at least 80 by 24. A larg
   worth what you can turn into speed.
 
 ## What's proved
-- The glider leaves the tow just when its controls say so, and is never on tow again.
-- Off tow, it sinks at least a meter a second through the air that it's given, whatever the pilot does.
-- The gauge's reading is the climb that it was fed exactly ten ticks, or 2½ seconds, before.
-- A point counts just when it's the next one and the glider is in its zone, and never on tow. A
-  finish takes all four in order, and a flight that's over doesn't change.
-- Every cloud, flock and circling glider that's reported to a pilot is within sight.
+Each proof covers the calls that return, so none rules out a panic.
+- **The tow.** The glider leaves the tow just when its controls say so, and is never on tow again.
+  The game asks for that only when Space is pressed: not for another flying key, or as time passes.
+- **No power.** Off tow, a glider sinks at least a meter a second through the air, whatever the
+  pilot does, and gains height only where the sky's air is rising.
+- **The same glider in the same air.** Each tick moves the player and every rival by one rule, in
+  the sky's wind and its lift at their own place, height and time.
+- **What a pilot is told.** The gauge is the glider's true climb of exactly ten ticks, or 2½
+  seconds, before. Its average and the trail's climbs are as late, and the altimeter is rounded down
+  to 10 m. Every cloud, flock and circling glider that's reported is within sight.
+- **Rivals** decide from just that record. The build also refuses any use of the sky's module in
+  theirs.
+- **The live map and instruments** are handed that record, and the map only rivals within 3 km. The
+  live screen never asks for the lift at a place, and the replay opens only once every flight is
+  over. The proof stops at what they're handed: what they draw from it is only tested.
+- **The range's inputs.** The disk, the blue of the route and the bar, and the Glide line are all
+  worked out from the real wind, the chosen speed and the altimeter. That the answer can be flown is
+  only tested.
+- **The course.** A point counts just when it's the next one and the glider is in its zone, and
+  never on tow. Nobody is listed as home without all four in order, and a flight that's over doesn't
+  change.
+- **The replay.** A flight's record gains each tick's real glider and climb, and its past never
+  changes. The lift that the replay paints is worked out from the race's own sky, at the replay's
+  moment and the height flown then. Its colors and places on the screen are only tested.
 
 ## What's only tested
-- That the keys set the right controls, and that the glider and the gauge are fed the right air.
-- That the trail's colors are as late as the gauge.
-- The gliding range. The tests fly the real glider to its edge, in many winds and from many attitudes.
-- That the replay and its missed thermals agree with the air that was flown through.
-- That rivals fly the same glider, and usually get round. They decide from one record of what
-  they can sense, and the build refuses any use of the sky's module in theirs.
-- The weather, the size of the zones, the standings and the screens.
+- **The gliding range.** The tests fly the real glider to within 20 m of places on its edge and all
+  over its inside, from any height, in many winds and from many attitudes. Places inside are flown
+  to with the player's banks alone, too. Other tests read the range and the Glide line off the
+  screen, and fly to see that they're true.
+- **That nothing hidden shows.** The live screen is the same whatever the air of the last ten ticks
+  was, apart from the altimeter. The map is the same with or without a rival who's out of sight.
+- **That all in sight is reported and drawn,** and that a cloud doesn't give away its thermal's
+  strength.
+- **That rivals fly as they decided.** Twins that are fed from the recorded heights make the same
+  choices. Rivals usually get round.
+- **The replay's screen,** against notes taken during the flight, and its missed thermals, against a
+  plain model of the rule.
+- That the other keys set the right controls, the weather, the size of the zones, the order of the
+  standings and the rest of the screens.
