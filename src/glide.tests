@@ -241,3 +241,30 @@ test "below 70 m, neither the disk nor the way along a leg is marked" {
   expect glide.range(origin, 69.0).radius == 0.0 and glide.distance_along(legs, 69.0) == 0.0
   expect glide.range(origin, 70.0).radius > 900.0 and glide.distance_along(legs, 70.0) > 1000.0
 }
+
+// How much more height it takes to get home than the Glide line says, if home is the next point.
+fn shortfall(start: Glider, home: Vec, glide: Glide) -> F64 {
+  var plane = start, progress = Progress.new(Course { points: [home; 4] })
+  for _ in 0..3 { progress.visit(home) }
+  promised = -glide.spare_height(progress.legs_from(plane.position), 0.0)
+  while plane.stage is :free and not progress.is_finished() {
+    plane.fly(
+      Controls { steering: :toward(home), cruise: glide.cruise },
+      Air { wind: glide.wind, lift: 0 },
+    )
+    progress.visit(plane.position)
+  }
+
+  expect progress.is_finished()
+  to_meters(start.height - plane.height) - promised
+}
+
+test "the Glide line is true flat out, just after banking away from home" {
+  air = Air { wind: vec(0.0, 3.8), lift: 0 }
+  var plane = Glider.on_tow(origin, 0.0, 900_000)
+  for _ in 0..60 { plane.fly(Controls { cruise: 160, release: true }, air) }
+  for _ in 0..6 { plane.fly(Controls { steering: :bank(3), cruise: 160 }, air) }
+  home = plane.position + along(F64(200).to_radians()) * 420.0
+  glide = Glide { wind: air.wind, airspeed: plane.airspeed, cruise: 160 }
+  expect shortfall(plane, home, glide) <= 0.0
+}
