@@ -7,6 +7,9 @@ type Degrees = Int where 0 <= it < 360
 type Height = Int where 200 <= it <= 1500
 type WindTenths = Int where 0 <= it <= 45
 
+// The ticks of a last hard turn at full speed, which is to the left if it's negative.
+type Swerve = Int where -12 <= it <= 12
+
 // A glider in the middle of any maneuver, which then glides off at `cruise`.
 data Situation {
   heading: Degrees,
@@ -16,6 +19,7 @@ data Situation {
   cruise: Airspeed,
   wind_heading: Degrees,
   wind_speed: WindTenths,
+  swerve: Swerve = 0,
 }
 
 fn Situation.air(self) -> Air {
@@ -30,6 +34,11 @@ fn Situation.glider(self) -> Glider {
   var plane = Glider.on_tow(origin, F64(@heading).to_radians(), @height * 1000)
   controls = Controls { steering: :bank(@bank), cruise: @speed, release: true }
   for _ in 0..60 { plane.fly(controls, @air()) }
+  abeam = plane.position + along(plane.heading + 2.0 * F64(@swerve.sign())) * 9000.0
+  for _ in 0..@swerve.abs() {
+    plane.fly(Controls { steering: :toward(abeam), cruise: plane.airspeed }, @air())
+  }
+
   plane
 }
 
@@ -267,4 +276,44 @@ test "the Glide line is true flat out, just after banking away from home" {
   home = plane.position + along(F64(200).to_radians()) * 420.0
   glide = Glide { wind: air.wind, airspeed: plane.airspeed, cruise: 160 }
   expect shortfall(plane, home, glide) <= 0.0
+}
+
+test "the height that the Glide line counts on gets home" (
+  situation: Situation,
+  bearing: Degrees,
+  tens: u8,
+) {
+  plane = situation.glider_at(1500)
+  home = plane.position + along(F64(bearing).to_radians()) * (401.0 + 10.0 * F64(tens))
+  expect shortfall(plane, home, situation.glide()) <= 0.0
+}
+
+// The worst start is hard over, with the goal behind on the other side, and the wind carrying the
+// glider away from it.
+test "the range and the Glide line hold at every speed, from a hard turn the wrong way" {
+  set_time_limit(120s)
+  cruise: Airspeed = 10 * each(8..=16)
+  for speed in [cruise, 160] {
+    for wind_heading in [0, 30, 60, 90] {
+      situation = Situation {
+        heading: 0,
+        height: 300,
+        bank: 0,
+        speed,
+        cruise,
+        wind_heading,
+        wind_speed: 45,
+        swerve: 9,
+      }
+
+      (plane, range) = (situation.glider(), situation.range())
+      for bearing in 180..=250 by 5 {
+        direction = along(F64(bearing).to_radians())
+        expect situation.arrives_at(range.center + direction * range.radius)
+        for gap in [401.0, 450.0, 900.0] {
+          expect shortfall(plane, plane.position + direction * gap, situation.glide()) <= 0.0
+        }
+      }
+    }
+  }
 }
