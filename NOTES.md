@@ -24,7 +24,8 @@
 - Finishers are ranked by time, and everyone else by the distance left. The player wins a dead heat.
 - Any ground can be landed on, and gliders don't collide.
 - A bank of two steps or more is flown at 75 km/h, and so are a rival's last 400 m to a place that it
-  steers for. A change of speed doesn't trade height.
+  steers for. Any glider also slows while the place that it's heading for is over 115° off its nose.
+  A change of speed doesn't trade height.
 - Thermals rise only from wheat and plowed fields, are ringed by sink, and end at the cloud base.
   None starts after 90 minutes. The wind is the same everywhere, all day.
 - Clouds can be seen from 7 km, gliders from 3 km and birds from 2 km, by player and rivals alike.

@@ -17,6 +17,9 @@ const tow_circuit_radius = 700.0
 // that's any nearer.
 const close_by = 400.0
 
+// In radians. A fast turn through any more than this could cost more height than the range allows.
+const sharp_turn = 2.0
+
 pub type Airspeed = Int where 75 <= it <= 160  // km/h
 
 // How hard the glider is turning to the right, as a percentage of gravity. 100 is a 45 degree bank.
@@ -110,11 +113,12 @@ pub table pull_of(bank: Bank) -> Pull {
 }
 
 // Anything more than a gentle turn is flown slowly, to keep the circle small. So is the way to a
-// place that's close by.
+// place that's close by, or behind.
 fn Glider.speed_for(self, controls: Controls) -> Airspeed {
   is_tight = match controls.steering {
     :bank(bank) => bank.abs() >= 2
     :toward(place) => distance(@position, place) < close_by
+      or turn_between(@heading, heading_of(place - @position)).abs() > sharp_turn
   }
 
   if is_tight { circling_speed } else { controls.cruise }

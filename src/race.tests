@@ -208,7 +208,7 @@ test "a rival is on the map just when it's flying within 3 km" {
 }
 
 test "a finisher passed each point in order, and is timed from takeoff to the last" {
-  var race = Race.new(each(1, 2))
+  var race = Race.new(each(1, 2, 84))  // Two rivals land out on day 84.
   race.run_out()
   for entry in race.entries {
     var points = 0, home_at = 0
