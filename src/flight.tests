@@ -63,3 +63,22 @@ test "a pilot is told of a circling glider only within 3 km" {
   far = Circler { position: here - vec(3010.0, 0.0), height: 500.0 }
   expect flight.senses(Sky.new(1), [far, near], 0).signs.gliders == [near]
 }
+
+// Tows for 100 seconds, and then glides with its wings level until the flight is over.
+fn glided_straight(course: Course) -> Flight {
+  var flight = Flight.new(course, 0.0)
+  while not flight.is_over() {
+    flight.advance(Sky.new(1), Controls { release: flight.ticks() >= 400 })
+  }
+
+  flight
+}
+
+test "a glider that touches down just inside the finish is home" {
+  trial = glided_straight(Course { points: [vec(90_000.0, 0.0); 4] })
+  (halfway, touchdown) = (trial.track[700].glider.position, trial.glider.position)
+  home = touchdown + (touchdown - halfway).normalize_or_zero() * 399.0
+  flight = glided_straight(Course { points: [halfway, halfway, halfway, home] })
+  expect flight.glider.stage is :landed and flight.distance_left() == 0.0
+  expect flight.progress.is_finished()
+}
