@@ -91,9 +91,9 @@ pub fn Flight.advance(edit self, sky: Sky, controls: Controls) {
       > 0.0
   }
 
-  // It's the glider's own position that counts.
+  // It's the glider's own position that counts, at any height.
   claim if not (old self).is_over() and (old @progress).next_point() is some(point) {
-    counts = @glider.stage is :free and distance(@glider.position, point) <= zone_radius
+    counts = @glider.stage is not :towed and distance(@glider.position, point) <= zone_radius
     @progress.reached == old @progress.reached + if counts { 1 } else { 0 }
   }
 

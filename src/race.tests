@@ -214,7 +214,7 @@ test "a finisher passed each point in order, and is timed from takeoff to the la
     var points = 0, home_at = 0
     for tick, fix in entry.flight.track {
       point = Course.new(race.day).points.get(points) else break
-      if fix.glider.stage is :free and distance(fix.glider.position, point) <= 400.0 {
+      if fix.glider.stage is not :towed and distance(fix.glider.position, point) <= 400.0 {
         (points, home_at) = (points + 1, tick)
       }
 
