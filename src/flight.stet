@@ -103,7 +103,7 @@ pub fn Flight.advance(edit self, sky: Sky, controls: Controls) {
   @glider.fly(controls, Air { wind: sky.wind, lift: in_millimeters(lift) })
   climb = (@glider.height - height_before) * ticks_per_second
   @gauge.feel(climb)
-  if @glider.stage is :free { @progress.visit(@glider.position) }
+  if @glider.stage is not :towed { @progress.visit(@glider.position) }
   @track.push(Fix { glider: @glider, climb: to_meters(climb), reached: @progress.reached })
 }
 
