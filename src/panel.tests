@@ -51,3 +51,11 @@ test "a mark slides downwind on the scope as the glider climbs, as its thermal l
   mark = Mark { position: origin, climb: 2.0, gained_since: 42.0 }
   expect mark.aligned(vec(3.0, 0.0)) == vec(30.0, 0.0)
 }
+
+test "the blue doesn't reach H while home is out of range" {
+  app = gliding(1, 0, 0)
+  var senses = Senses { ..app.race.player_senses(0), altimeter: 3000.0 }
+  while senses.spare_height(110) >= 0.0 { senses.altimeter -= 10.0 }
+  bar = course_bar(senses, app.helm, 57)
+  expect bar[56].text == "H" and bar[55].style != ink(range_color)
+}
