@@ -59,3 +59,43 @@ test "the blue doesn't reach H while home is out of range" {
   bar = course_bar(senses, app.helm, 57)
   expect bar[56].text == "H" and bar[55].style != ink(range_color)
 }
+
+type Point = Int where 0 <= it < 4
+type BarWidth = Int where 30 <= it <= 300
+type Margin = Int where -60 <= it <= 60
+
+test "the bar is lit up to a point just when that point is rounded or in range" (
+  day: u32,
+  rounded: Point,
+  goal: Point,
+  east: i8,
+  north: i8,
+  margin: Margin,
+  columns: BarWidth,
+) {
+  app = gliding(day, 0, 0)
+  var progress = copy app.race.player.progress
+  points = progress.course.points
+  for point in points[..rounded] { progress.visit(point) }
+  position = points[rounded] + vec(F64(east), F64(north)) * 50.0
+  if geometry.distance(position, points[rounded]) <= 400.0 { return }
+
+  // The height is about what it takes to glide to one of the points that are left.
+  on_ground = Senses { ..app.race.player_senses(0), position, progress }
+  (glide, legs) = (on_ground.glide(110), progress.legs_from(position))
+  needed = -glide.spare_height(legs.first_items(goal + 1), 0.0)
+  altimeter = max(needed.floor() + F64(margin), 70.0)
+  bar = course_bar(Senses { ..on_ground, altimeter }, app.helm, columns)
+  expect bar.size == columns and bar[columns - 1].text == "H"
+  for index in 0..4 {
+    at = bar.find_where(cell => cell.text == course.point_initial(index))
+      else panic("a point is missing")
+    if index < rounded {
+      expect bar[..at].all(cell => cell.text != "─" and cell.style != ink(range_color))
+    } else if glide.spare_height(legs[..index - rounded + 1], altimeter) >= 0.0 {
+      expect bar[at - 1].style == ink(range_color) and bar[..at].all(cell => cell.text != "─")
+    } else {
+      expect bar[at - 1..].all(cell => cell.text != "━")
+    }
+  }
+}
