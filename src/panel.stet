@@ -93,33 +93,41 @@ fn final_glide(senses: Senses, helm: Helm) -> Run {
   }
 }
 
-// The course as a bar: what's been flown, what's in gliding range, and what's beyond.
+// The course as a bar: what's been flown, what's in gliding range, and what's beyond. Each leg's
+// cells end where its point is reached, and the point's initial comes after them.
 pub fn course_bar(senses: Senses, helm: Helm, columns: Int) -> List<Run> {
-  whole_legs = course.Progress.new(senses.progress.course).legs_from(origin)
-  length = senses.progress.course.length()
+  (route, reached) = (senses.progress.course, senses.progress.reached)
   legs = senses.progress.legs_from(senses.position)
-  flown = length - senses.progress.distance_left(senses.position)
-  in_range = flown + senses.glide(helm.cruise).distance_along(legs, senses.altimeter)
-  var bar = List.filled_by(max(columns, 1), column => {
-    end = length * F64(column + 1) / F64(max(columns, 1))
-    if end <= flown {
-      run("━", white)
-    } else if end <= in_range + 1.0 {
-      run("━", range_color)
-    } else {
-      run("─", unlit)
-    }
-  })
+  in_range = senses.glide(helm.cruise).distance_along(legs, senses.altimeter)
+  var bar = List<Run>(), along = 0.0, to_point = 0.0
+  for index, whole_leg in course.Progress.new(route).legs_from(origin) {
+    along += whole_leg.length()
+    cells = max(whole(along / route.length() * F64(columns)) - 1 - bar.size, 0)
+    left = if index < reached { 0.0 } else { legs[index - reached].length() }
+    to_point += left
 
-  var along = 0.0
-  for index, leg in whole_legs {
-    along += leg.length()
-    column = (along / length * F64(bar.size) - 0.5).to_int_clamped(0, bar.size - 1)
-    color = if index == senses.progress.reached { course_color } else { gray }
-    bar[column] = run(course.point_initial(index), color, true)
+    // A later leg's length depends on where the zone before it will be entered.
+    length = if index > reached { left } else { whole_leg.length() }
+    for cell in 1..=cells {
+      bar.push(bar_cell(to_point - length * F64(cells - cell) / F64(cells), in_range))
+    }
+
+    color = if index == reached { course_color } else { gray }
+    bar.push(run(course.point_initial(index), color, true))
   }
 
   bar
+}
+
+// `ahead` is how far the glider still has to fly to the end of the cell.
+fn bar_cell(ahead: F64, in_range: F64) -> Run {
+  if ahead <= 0.0 {
+    run("━", white)
+  } else if ahead <= in_range {
+    run("━", range_color)
+  } else {
+    run("─", unlit)
+  }
 }
 
 // A close view of the last circles, for centering by.

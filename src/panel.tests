@@ -43,8 +43,8 @@ test "the bar is blue for as much of the course as the glide covers" {
     progress: course.Progress.new(square),
   }
 
-  // At 110 km/h, 500 m less a turn is 7.7 km, and each cell is a kilometer.
-  expect course_bar(senses, app.helm, 40).count(cell => cell.style == ink(range_color)) == 7
+  // At 110 km/h, 500 m less a turn is 7.7 km, and each cell but the initials is a kilometer.
+  expect course_bar(senses, app.helm, 44).count(cell => cell.style == ink(range_color)) == 7
 }
 
 test "a mark slides downwind on the scope as the glider climbs, as its thermal leans" {
