@@ -132,3 +132,39 @@ test "the debrief has the real height of release, and the real gain from circlin
   expect debrief.release_height == F64(released_at) / 1000.0
   expect gain != 0 and debrief.circling_gain.is_near(F64(gain) / 1000.0, 0.001)
 }
+
+test "climbing in wide circles is circling, and doesn't miss the thermal" {
+  sky = Sky.new(7)
+  core = Debrief.of(straight_glide(7), sky).misses.max_by(miss => miss.climb)?.center
+    else panic("day 7 has misses")
+  var flight = Flight.new(Course.new(7), 0.0)
+  for _ in 0..900 { flight.advance(sky, Controls {}) }
+
+  // A circle at one step of bank is 144 m in radius.
+  entry = core + geometry.along(heading_of(core - flight.glider.position) - 1.57) * 144.0
+  while distance(flight.glider.position, entry) > 30.0 {
+    flight.advance(sky, Controls { steering: :toward(entry), cruise: 80, release: true })
+  }
+
+  before = flight.glider.height
+  for _ in 0..240 {
+    flight.advance(sky, Controls { steering: :bank(1), cruise: 80 })
+  }
+
+  expect flight.glider.height - before > 80_000
+  debrief = Debrief.of(flight, sky)
+  expect debrief.circling_gain > 80.0
+  expect debrief.misses.all(miss => distance(miss.center, core) > 300.0)
+}
+
+test "turning for the next point isn't circling" {
+  var flight = Flight.new(Course.new(1), 0.0)
+  while not flight.is_over() and flight.progress.next_point() is some(point) {
+    flight.advance(Sky.new(1), Controls {
+      steering: :toward(point),
+      release: flight.ticks() >= 1000,
+    })
+  }
+
+  expect flight.progress.reached == 2 and Debrief.of(flight, Sky.new(1)).circling_ticks == 0
+}
