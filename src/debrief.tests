@@ -168,3 +168,52 @@ test "turning for the next point isn't circling" {
 
   expect flight.progress.reached == 2 and Debrief.of(flight, Sky.new(1)).circling_ticks == 0
 }
+
+type Seconds = Int where 0 <= it <= 60
+
+// Flies these turns, and expects the time circled to be that of those that went all the way round.
+fn check_circling_time(turns: [(glider.Bank, Seconds)]) {
+  sky = Sky.new(1)
+  var flight = Flight.new(Course.new(1), 0.0), circled = 0
+  for _ in 0..2400 { flight.advance(sky, Controls {}) }
+  for (bank, seconds) in turns {
+    // Each turn is followed by twenty seconds with the wings level.
+    var turned = 0.0
+    for tick in 0..seconds * 4 + 80 {
+      heading = flight.glider.heading
+      steering: glider.Steering = :bank(if tick < seconds * 4 { bank } else { 0 })
+      flight.advance(sky, Controls { steering, cruise: 80, release: true })
+      turned += turn_between(heading, flight.glider.heading).abs().to_degrees()
+    }
+
+    // Rolling in and out blurs the ends of a turn, by up to two seconds and a few degrees.
+    if 350.0 < turned < 370.0 { return }
+    if turned > 360.0 { circled += seconds }
+  }
+
+  expect (Debrief.of(flight, sky).circling_ticks - circled * 4).abs() <= 8 * turns.size
+}
+
+test "a whole circle counts at any bank, and less than one doesn't" {
+  set_time_limit(120s)
+  check_circling_time([(each(-3, -2, -1, 1, 2, 3), each(10, 25, 50))])
+}
+
+test "only whole circles count, in any run of turns" (turns: List<(glider.Bank, Seconds)>) {
+  set_time_limit(120s)
+  check_circling_time(turns.first_items(4))
+}
+
+test "leveling for a moment, to move the circle, doesn't end the circling" {
+  bank: glider.Bank = each(-3, -2, 1, 2)
+  var flight = Flight.new(Course.new(1), 0.0)
+  for _ in 0..1200 { flight.advance(Sky.new(1), Controls {}) }
+
+  // Ten seconds of turning and three of leveling, six times.
+  for tick in 0..52 * 6 {
+    steering: glider.Steering = :bank(if tick % 52 < 40 { bank } else { 0 })
+    flight.advance(Sky.new(1), Controls { steering, cruise: 80, release: true })
+  }
+
+  expect (Debrief.of(flight, Sky.new(1)).circling_ticks - 75 * 4).abs() <= 8
+}
