@@ -36,5 +36,8 @@
   The Glide line still counts that height, since it only has to get within 400 m of home.
 - A thermal is missed if it would have given 1.5 m/s at the player's height, came within 900 m while
   the player was at least 250 m below the clouds, and was circled in for less than 30 seconds.
+- In the results and the replay, circling is any turn off tow that goes all the way round, however
+  gently, and it includes up to 10 seconds at a time of leveling out. Rivals have no such hindsight,
+  and take any glider in more than a gentle bank to be circling.
 - When the player's flight ends, the rivals' are flown out at once, so the results are final.
 - Nothing is saved between runs.

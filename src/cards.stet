@@ -4,7 +4,6 @@ import ./debrief { Debrief }
 import ./flight { seconds_at }
 import ./format
 import ./geometry { whole }
-import ./glider
 import ./palette { climb_color, course_color, gray, range_color, white }
 import ./panel { run }
 import ./picture { rgb }
@@ -68,7 +67,7 @@ fn verdict(standings: [Standing]) -> Text {
 }
 
 fn circling(debrief: Debrief) -> Text {
-  if debrief.circling_ticks < 20 * glider.ticks_per_second { return "never stopped to climb" }
+  if debrief.circling_ticks == 0 { return "never stopped to climb" }
   rate = format.rate(debrief.circling_gain / seconds_at(debrief.circling_ticks))
   "circled for {format.clock(debrief.circling_ticks)} at {rate} m/s"
 }

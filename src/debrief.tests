@@ -38,8 +38,36 @@ test "a thermal that was climbed in isn't missed" {
   debrief = Debrief.of(flight, race.sky)
   expect debrief.circling_gain > 300.0
   for miss in debrief.misses {
-    expect not (miss.distance < 150.0 and flight.track[miss.tick].glider.is_circling())
+    expect not (miss.distance < 150.0 and flight.track[miss.tick].glider.is_turning_hard())
   }
+}
+
+// Looks both ways from a tick for the ends of its turn, and sees if that makes a whole circle.
+fn plain_is_circling(flight: Flight, tick: Int) -> Bool {
+  before = next_banked(flight, tick + 1, -1) else return false
+  after = next_banked(flight, tick - 1, 1) else return false
+  if after - before > 40 { return false }
+  var first = before, last = after
+  while next_banked(flight, first, -1) is some(earlier) { first = earlier }
+  while next_banked(flight, last, 1) is some(later) { last = later }
+  var headings: List<F64> = [0.0]
+  for at in first..last {
+    turn = turn_between(flight.track[at].glider.heading, flight.track[at + 1].glider.heading)
+    headings.push(headings[at - first] + turn.to_degrees())
+  }
+
+  headings.sort_by(heading => heading)
+  headings[last - first] - headings[0] >= 360.0
+}
+
+// The nearest tick with a bank off tow, within ten seconds in this direction.
+fn next_banked(flight: Flight, from: Int, direction: Int) -> Int? {
+  for ticks in 1..=40 {
+    plane = (try flight.track.get(from + direction * ticks)).glider
+    if plane.stage is not :towed and plane.pull.abs() >= 35 { return from + direction * ticks }
+  }
+
+  none
 }
 
 // The rule in NOTES.md, a thermal at a time. Each miss is given by its tick and its center.
@@ -63,7 +91,7 @@ fn plain_misses(flight: Flight, sky: Sky) -> List<(Int, Vec)> {
       height = F64(plane.height) / 1000.0
       core = sky.core_of(thermal, height, F64(tick) / 4.0)
       gap = distance(plane.position, core.center)
-      if plane.is_circling() and gap < core.radius { seconds_circled += 1 }
+      if gap < core.radius and plain_is_circling(flight, tick) { seconds_circled += 1 }
 
       // A circle at two steps of bank is 68 m in radius, and sinks at 1.287 m/s.
       climb = lift_among([core], core.center + vec(0.0, 68.0)) - 1.287
@@ -125,7 +153,7 @@ test "the debrief has the real height of release, and the real gain from circlin
       release: tick >= 600,
     })
 
-    if flight.glider.is_circling() { gain += flight.glider.height - before }
+    if flight.glider.is_turning_hard() { gain += flight.glider.height - before }
   }
 
   debrief = Debrief.of(flight, Sky.new(1))

@@ -100,7 +100,7 @@ pub fn meters_per_second(airspeed: Airspeed) -> F64 { F64(airspeed) / 3.6 }
 
 pub fn to_meters(millimeters: Int) -> F64 { F64(millimeters) / 1000.0 }
 
-pub fn Glider.is_circling(self) -> Bool { @stage is :free and @pull.abs() > pull_of(1) }
+pub fn Glider.is_turning_hard(self) -> Bool { @stage is :free and @pull.abs() > pull_of(1) }
 
 pub table pull_of(bank: Bank) -> Pull {
   -3 => -100

@@ -34,7 +34,7 @@ test "it glides 20 to 1 at its best, and less than half as far flat out" {
 test "a circle slows the glider, drifts with the wind, and climbs in lift" {
   air = Air { wind: vec(3.0, 0.0), lift: 3000 }
   glider = flown(aloft(110), 200, Controls { steering: :bank(each(-2, 2)) }, air)
-  expect glider.airspeed == circling_speed and glider.is_circling()
+  expect glider.airspeed == circling_speed and glider.is_turning_hard()
   expect distance(glider.position, vec(600.0, 0.0)) < 250.0
   expect 1_330_000 < glider.height < 1_350_000
 }

@@ -144,7 +144,7 @@ pub fn commentary(replay: Replay) -> List<Run> {
 
   side = if miss.is_to_right { "right" } else { "left" }
   place = if miss.distance < 100.0 {
-    "that you flew straight through"
+    "that you flew through"
   } else {
     "{whole(miss.distance / 10.0) * 10} m to your {side}"
   }

@@ -114,7 +114,7 @@ fn Race.circling_except(self, viewer: Rival?) -> List<Circler> {
 }
 
 fn as_circler(flight: Flight) -> Circler? {
-  if flight.is_over() or not flight.glider.is_circling() { return none }
+  if flight.is_over() or not flight.glider.is_turning_hard() { return none }
   Circler { position: flight.glider.position, height: to_meters(flight.glider.height) }
 }
 

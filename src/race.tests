@@ -51,7 +51,7 @@ test "a rival sees the player circling nearby, and never sees itself" {
   player = race.player.glider.position
   expect race.circling_except(Rival.otto).any(other => other.position == player)
   expect race.player_senses(0).signs.gliders.all(other => other.position != player)
-  while not race.entries[0].flight.glider.is_circling() { race.advance(Controls {}) }
+  while not race.entries[0].flight.glider.is_turning_hard() { race.advance(Controls {}) }
   ines = race.entries[0].flight.glider.position
   expect race.circling_except(Rival.ines).all(other => distance(other.position, ines) > 0.0)
   expect race.circling_except(Rival.otto).any(other => other.position == ines)
@@ -97,7 +97,7 @@ fn plain_senses(race: Race, own: Flight, others: [Flight]) -> Senses {
   })
 
   circling = others
-    .filter(other => not other.is_over() and other.glider.is_circling())
+    .filter(other => not other.is_over() and other.glider.is_turning_hard())
     .map(other => Circler {
       position: other.glider.position,
       height: F64(other.glider.height) / 1000.0,
