@@ -245,3 +245,24 @@ test "leveling for a moment, to move the circle, doesn't end the circling" {
 
   expect (Debrief.of(flight, Sky.new(1)).circling_ticks - 75 * 4).abs() <= 8
 }
+
+// What a glider climbs at in a circle about this place, in the sky's own lift.
+fn real_climb(sky: Sky, center: Vec, plane: glider.Glider, tick: Int) -> F64 {
+  var lift = 0.0
+  for degrees in 0..360 by 30 {
+    place = center + geometry.along(F64(degrees).to_radians()) * 68.0
+    lift += sky.lift_at(place, F64(plane.height) / 1000.0, F64(tick) / 4.0) / 12.0
+  }
+
+  // A circle at two steps of bank is 68 m in radius, and sinks at 1.287 m/s.
+  lift - 1.287
+}
+
+test "a thermal that its neighbor's sink spoils isn't a good one" {
+  (flight, sky) = (straight_glide(93), Sky.new(93))
+  misses = Debrief.of(flight, sky).misses
+  expect misses.size > 0
+  for miss in misses {
+    expect real_climb(sky, miss.center, flight.track[miss.tick].glider, miss.tick) >= 1.5
+  }
+}
