@@ -20,6 +20,8 @@ test "each miss was real lift, near the glider and at its height" (day: u32) {
     plane = flight.track[miss.tick].glider
     expect distance(plane.position, miss.center) == miss.distance and miss.distance <= 900.0
     expect sky.lift_at(miss.center, to_meters(plane.height), seconds_at(miss.tick)) > 1.5
+    expect miss.climb >= 1.5
+    expect miss.climb.is_near(real_climb(sky, miss.center, plane, miss.tick), 0.01)
     expect miss.is_to_right
       == (geometry.along(plane.heading).cross(miss.center - plane.position) < 0.0)
   }
@@ -93,9 +95,9 @@ fn plain_misses(flight: Flight, sky: Sky) -> List<(Int, Vec)> {
       gap = distance(plane.position, core.center)
       if gap < core.radius and plain_is_circling(flight, tick) { seconds_circled += 1 }
 
-      // A circle at two steps of bank is 68 m in radius, and sinks at 1.287 m/s.
-      climb = lift_among([core], core.center + vec(0.0, 68.0)) - 1.287
-      if climb >= 1.5 and gap <= 900.0 and height < sky.cloud_base - 250.0 {
+      if gap > 900.0 or height >= sky.cloud_base - 250.0 { continue }
+      alone = lift_among([core], core.center + vec(0.0, 68.0)) - 1.287
+      if alone >= 1.5 and real_climb(sky, core.center, plane, tick) >= 1.5 {
         passes.push((gap, tick, core.center))
       }
     }
@@ -116,6 +118,10 @@ test "the misses are just those that the rule names, each where it was closest" 
     plain = plain_misses(flight, race.sky)
     expect misses.size == plain.size and misses.all(miss => plain.has((miss.tick, miss.center)))
     expect misses.map(miss => miss.tick).is_sorted()
+    for miss in misses {
+      real = real_climb(race.sky, miss.center, flight.track[miss.tick].glider, miss.tick)
+      expect miss.climb.is_near(real, 0.01)
+    }
   }
 }
 
