@@ -34,8 +34,9 @@
 - The range sets aside some 20 seconds of height for turning onto each leg. It doesn't allow for sink.
   Below 70 m nothing is marked, since a place close by can take more than a whole circle to reach.
   The Glide line still counts that height, since it only has to get within 400 m of home.
-- A thermal is missed if it would have given 1.5 m/s at the player's height, came within 900 m while
-  the player was at least 250 m below the clouds, and was circled in for less than 30 seconds.
+- A thermal is missed if it would have given 1.5 m/s at the player's height, both by itself and with
+  the air around it, came within 900 m while the player was at least 250 m below the clouds, and was
+  circled in for less than 30 seconds.
 - In the results and the replay, circling is any turn off tow that goes all the way round, however
   gently, and it includes up to 10 seconds at a time of leveling out. Rivals have no such hindsight,
   and take any glider in more than a gentle bank to be circling.

@@ -1,7 +1,7 @@
 // What a finished flight did with the air, and what it missed.
 import math { tau }
 import ./flight { Fix, Flight, seconds_at }
-import ./geometry { Vec, distance, heading_of, turn_between, vec }
+import ./geometry { Vec, along, distance, heading_of, turn_between }
 import ./glider { ticks_per_second, to_meters }
 import ./sky { Core, Sky, lift_among }
 
@@ -9,6 +9,9 @@ import ./sky { Core, Sky, lift_among }
 const nearby = 900.0
 const good_climb = 1.5
 const seconds_to_use = 30
+
+// At two steps of bank.
+const circle_radius = 68.0
 
 // A pilot may level out for this many ticks, to move the circle, and still be circling.
 const longest_leveling = 10 * ticks_per_second
@@ -98,17 +101,15 @@ fn find_misses(flight: Flight, sky: Sky, was_circling: [Bool]) -> List<Miss> {
       if was_circling[tick] and gap < core.radius { encounter.seconds_circled += 1 }
 
       // Just under the clouds there's little left to gain.
-      is_worth_it = climb_in(core) >= good_climb and height < sky.cloud_base - 250.0
-      if is_worth_it and gap < (encounter.closest?.distance else F64.infinity()) {
-        is_to_right = turn_between(plane.heading, heading_of(core.center - plane.position)) > 0.0
-        encounter.closest = Miss {
-          tick,
-          center: core.center,
-          distance: gap,
-          is_to_right,
-          climb: climb_in(core),
-        }
-      }
+      is_worth_it = climb_in([core], core.center) >= good_climb and height < sky.cloud_base - 250.0
+      if not is_worth_it or gap >= (encounter.closest?.distance else F64.infinity()) { continue }
+
+      // A neighbor's sink may spoil it.
+      cores = sky.cores_near(core.center, circle_radius, height, seconds_at(tick))
+      climb = climb_in(cores, core.center)
+      if climb < good_climb { continue }
+      is_to_right = turn_between(plane.heading, heading_of(core.center - plane.position)) > 0.0
+      encounter.closest = Miss { tick, center: core.center, distance: gap, is_to_right, climb }
     }
   }
 
@@ -118,8 +119,13 @@ fn find_misses(flight: Flight, sky: Sky, was_circling: [Bool]) -> List<Miss> {
     .sorted_by(miss => miss.tick)
 }
 
-fn climb_in(core: Core) -> F64 {
-  circle_radius = 68.0
-  sink = glider.sink_rate(glider.circling_speed, glider.pull_of(2))
-  lift_among([core], core.center + vec(circle_radius, 0.0)) - to_meters(sink)
+// The average rate of climb round a circle about this place.
+fn climb_in(cores: [Core], center: Vec) -> F64 {
+  steps = 12
+  var lift = 0.0
+  for step in 0..steps {
+    lift += lift_among(cores, center + along(tau * F64(step) / F64(steps)) * circle_radius)
+  }
+
+  lift / F64(steps) - to_meters(glider.sink_rate(glider.circling_speed, glider.pull_of(2)))
 }

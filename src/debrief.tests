@@ -1,4 +1,5 @@
 import ./course { Course }
+import ./geometry { vec }
 import ./glider { Controls }
 import ./race { Race }
 import ./sky { Thermal }
