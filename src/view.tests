@@ -300,3 +300,15 @@ test "every screen can be drawn at any size" {
 
   expect game.screen().contains("You landed")
 }
+
+test "the replay shows both of two thermals that were missed at the same moment" {
+  var game = start(39)
+  game.skip(1000)
+  game.press(" ")
+  while game.app.replay is none { game.app.beat() }
+  expect game.screen().contains("You passed 5 good thermals, worth up to +3.4 m/s")
+  game.press("\r{down}{down}{down}")
+  expect game.screen().contains("Missed at 9:25: a +1.5 m/s")
+  game.press(down)
+  expect game.screen().contains("Missed at 9:25: a +3.4 m/s")
+}
