@@ -6,26 +6,42 @@ pub type Replay {
   pub readonly debrief: Debrief,
   pub readonly end: Size,
   pub readonly tick: Size = 0,
+  // The miss that was stepped to, until the replay moves on. Two misses can share a tick.
+  chosen: Size? = none,
 }
   claim @tick <= @end
 
 pub fn Replay.new(take debrief: Debrief, end: Size) -> Replay { Replay { debrief, end } }
 
 // Moves forward or back, and stops at either end.
-pub fn Replay.seek(edit self, ticks: Int) { @tick = (@tick + ticks).clamp(0, @end) }
-
-pub fn Replay.to_next_miss(edit self) {
-  miss = @debrief.misses.first_where(miss => miss.tick > @tick) else return
-  @seek(miss.tick - @tick)
+pub fn Replay.seek(edit self, ticks: Int) {
+  @tick = (@tick + ticks).clamp(0, @end)
+  @chosen = none
 }
 
-pub fn Replay.to_previous_miss(edit self) {
-  miss = @debrief.misses.last_where(miss => miss.tick < @tick) else return
+pub fn Replay.to_next_miss(edit self) {
+  index = @miss_index()
+  is_there = @debrief.misses.get(index)?.tick == @tick
+  @choose(if is_there { index + 1 } else { index })
+}
+
+pub fn Replay.to_previous_miss(edit self) { @choose(@miss_index() - 1) }
+
+// The index of the miss at this moment, or else of the first that's still to come.
+fn Replay.miss_index(self) -> Size {
+  @chosen else @debrief.misses.count(miss => miss.tick < @tick)
+}
+
+// Does nothing if there's no such miss.
+fn Replay.choose(edit self, index: Int) {
+  miss = @debrief.misses.get(index) else return
   @seek(miss.tick - @tick)
+  @chosen = index
 }
 
 // The miss that's being passed, if there's one within 20 seconds.
 pub fn Replay.current_miss(self) -> Miss? {
+  if @chosen is some(index) { return @debrief.misses[index] }
   miss = try @debrief.misses.min_by(miss => (miss.tick - @tick).abs())
   if (miss.tick - @tick).abs() <= 20 * glider.ticks_per_second { miss } else { none }
 }
