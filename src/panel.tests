@@ -99,3 +99,9 @@ test "the bar is lit up to a point just when that point is rounded or in range" 
     }
   }
 }
+
+test "the tug's climb isn't called lift, just after letting go" {
+  app = gliding(7, 580, 4)
+  expect app.race.player.track[584].climb < -1.0
+  expect not text_of(screen_of(app)).contains("Lift!")
+}
