@@ -105,3 +105,19 @@ test "the tug's climb isn't called lift, just after letting go" {
   expect app.race.player.track[584].climb < -1.0
   expect not text_of(screen_of(app)).contains("Lift!")
 }
+
+test "lift is called only where the air was rising, and always where it rose well" {
+  set_time_limit(120s)
+  var app = gliding(each(1..=3), each(200, 580), 0)
+  app.helm.release()
+  while app.replay is none {
+    felt_at = app.race.tick - 11
+    plane = app.race.player.track[felt_at].glider
+    lift = app.race.sky.lift_at(plane.position, F64(plane.height) / 1000.0, F64(felt_at) / 4.0)
+    is_called = advice(app.race.player_senses(0), app.helm).starts_with("Lift!")
+    if is_called { expect lift > 1.0 }
+    if lift > 2.6 and plane.stage is :free { expect is_called }
+
+    app.beat()
+  }
+}
