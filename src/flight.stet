@@ -170,6 +170,7 @@ pub fn Flight.trail(self, tick: Size, length: Size) -> List<Mark> {
 pub spec fn Flight.may_know(self, sky: Sky, senses: Senses) -> Bool {
   now = @track.size - 1
   identical(senses.gauge, in_meters(climb_during(@track, now - 10)))
+    and senses.gauge_stage == @track[max(now - 10, 0)].glider.stage
     and identical(
       senses.average,
       in_meters(range_list(0, 96).sum(i => climb_during(@track, now - 105 + i)) / 96),
@@ -199,6 +200,7 @@ pub fn Flight.senses(self, sky: Sky, circling: [Circler], trail_ticks: Size) -> 
     airspeed: @glider.airspeed,
     altimeter: F64(@glider.height / 10_000 * 10),
     gauge: to_meters(@gauge.reading()),
+    gauge_stage: @track[max(@ticks() - lag_ticks, 0)].glider.stage,
     average: to_meters(@gauge.average()),
     trail: @trail(@ticks(), trail_ticks),
     progress: @progress,

@@ -184,7 +184,7 @@ pub fn advice(senses: Senses, helm: Helm) -> Text {
     "The lift ends at the clouds. Enter heads on."
   } else if is_circling {
     "Space levels, Space again circles: edge toward the warmest part of the trail."
-  } else if senses.gauge > 0.3 {
+  } else if senses.gauge > 0.3 and senses.gauge_stage is :free {
     "Lift! Space starts a circle."
   } else if senses.altimeter < 300.0 {
     "You're low. ↓ slows you down and stretches the glide. Take any lift you find."

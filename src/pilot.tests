@@ -13,6 +13,7 @@ fn cruising(gauge: F64, signs: Signs = Signs {}) -> Senses {
     airspeed: 110,
     altimeter: 700.0,
     gauge,
+    gauge_stage: :free,
     average: gauge,
     trail: [],
     progress: Progress.new(square),

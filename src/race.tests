@@ -111,6 +111,7 @@ fn plain_senses(race: Race, own: Flight, others: [Flight]) -> Senses {
     airspeed: plane.airspeed,
     altimeter: (F64(plane.height) / 10_000.0).floor() * 10.0,
     gauge: F64(gain(own, late - 1, late) * 4) / 1000.0,
+    gauge_stage: own.track[late].glider.stage,
     average: F64(gain(own, late - 96, late) * 4 / 96) / 1000.0,
     trail: marks,
     progress: own.progress,

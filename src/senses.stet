@@ -29,6 +29,7 @@ pub data Senses {
   airspeed: Airspeed,
   altimeter: F64,  // in steps of 10 m, which is too coarse to stand in for the gauge
   gauge: F64,
+  gauge_stage: Stage,  // when that climb was felt, so it's :towed for a while after letting go
   average: F64,
   trail: List<Mark>,  // oldest first
   progress: Progress,
