@@ -312,3 +312,11 @@ test "the replay shows both of two thermals that were missed at the same moment"
   game.press(down)
   expect game.screen().contains("Missed at 9:25: a +3.4 m/s")
 }
+
+test "a glider that's home isn't steering for a fifth point" {
+  set_time_limit(120s)
+  var game = flown_by_hand(1)
+  game.session.resize((120, 40))
+  expect game.screen().contains("You   home in") and game.screen().contains("Steer  ")
+  expect not game.screen().contains("point 5")
+}
