@@ -5,6 +5,8 @@ import ./geometry { Vec, along, dice, distance, origin, uniform }
 pub const point_count = 4
 pub const zone_radius = 400.0
 
+pub type PointIndex = Int where 0 <= it < point_count
+
 // The last point is the airfield.
 pub data Course { points: [Vec; point_count] }
 
@@ -23,11 +25,11 @@ pub fn Course.new(day: Int) -> Course {
   Course { points }
 }
 
-pub fn point_name(index: Int) -> Text {
+pub fn point_name(index: PointIndex) -> Text {
   if index == point_count - 1 { "home" } else { "point {index + 1}" }
 }
 
-pub fn point_initial(index: Int) -> Text {
+pub fn point_initial(index: PointIndex) -> Text {
   if index == point_count - 1 { "H" } else { "{index + 1}" }
 }
 
