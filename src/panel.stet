@@ -1,6 +1,6 @@
 // The instruments. Like the map, they're drawn from the player's Senses.
 import extra/tui { Frame, Run }
-import ./course { point_name }
+import ./course { PointIndex, point_name }
 import ./format
 import ./geometry { Vec, heading_of, origin, whole }
 import ./helm { Helm }
@@ -71,7 +71,8 @@ pub fn needle(climb: F64, columns: Int) -> List<Run> {
 
 fn steering(senses: Senses, helm: Helm) -> List<Run> {
   if not helm.has_released { return [run("behind the tug", white)] }
-  bank = helm.bank else return [run("for {point_name(senses.progress.reached)}", course_color)]
+  next = PointIndex.of(senses.progress.reached) else return [run("finished", white)]
+  bank = helm.bank else return [run("for {point_name(next)}", course_color)]
   marks = List.filled_by(7, index => {
     step = index - 3
     is_lit = if step == 0 { bank == 0 } else { 0 < step <= bank or bank <= step < 0 }
