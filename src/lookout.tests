@@ -51,3 +51,12 @@ test "every cloud within 7 km is seen, and every flock within 2 km" (day: u32, t
   expect seen.clouds == clouds.filter(cloud => cloud.position.length() <= 7000.0)
   expect seen.birds == birds.filter(flock => flock.position.length() <= 2000.0)
 }
+
+test "a cloud doesn't fade while a quick thermal still feeds it from low down" {
+  sky = Sky.new(127)
+  for thermal in sky.thermals_near(origin, 5000.0, 0.0, 3539.0) {
+    if cloud_over(sky, thermal, 3539.0)?.look == :fading {
+      expect sky.core_of(thermal, 200.0, 3539.0).strength < 0.2 * thermal.strength
+    }
+  }
+}
