@@ -60,3 +60,28 @@ test "a cloud doesn't fade while a quick thermal still feeds it from low down" {
     }
   }
 }
+
+test "at the extremes of the weather, a cloud's look is true to the lift low down" {
+  sky = Sky { ..Sky.new(1), cloud_base: each(1100.0, 1400.0) }
+  thermal = Thermal {
+    source: origin,
+    start: 0.0,
+    lifetime: each(650.0, 1000.0),
+    strength: 5.0,
+    radius: 300.0,
+    rise: each(3.5, 5.0),
+    cloud_offset: origin,
+  }
+
+  var looks = List<Look>()
+  for time in 0..1600 {
+    cloud = cloud_over(sky, thermal, F64(time)) else continue
+    strength = sky.core_of(thermal, 200.0, F64(time)).strength
+    if cloud.look is :young { expect strength > 3.5 }
+    if cloud.look is :fading { expect strength == 0.0 }
+    looks.push(cloud.look)
+  }
+
+  looks.dedup()
+  expect looks == [:young, :mature, :fading]
+}
