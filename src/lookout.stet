@@ -24,9 +24,12 @@ fn cloud_over(sky: Sky, thermal: Thermal, time: F64) -> Cloud? {
   age = thermal.age(sky.cloud_base, time)
   if not 0.0 <= age < 1.15 { return none }
 
-  // A slow thermal may be dying near the ground while its cloud is still quite new.
-  is_young = age < 0.4 and thermal.age(200.0, time) < 0.75
-  look: Look = if is_young { :young } else if age < 0.75 { :mature } else { :fading }
+  // A slow thermal may be dying near the ground while its cloud is still quite new, and a quick one
+  // may be alive there while its cloud is old.
+  age_low_down = thermal.age(200.0, time)
+  is_young = age < 0.4 and age_low_down < 0.75
+  is_fading = age >= 0.75 and age_low_down >= 1.0
+  look: Look = if is_young { :young } else if is_fading { :fading } else { :mature }
   fullness = min(age / 0.55, (1.15 - age) / 0.3).clamp(0.0, 1.0)
   Cloud {
     position: sky.axis(thermal, sky.cloud_base) + offset,

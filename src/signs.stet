@@ -6,7 +6,7 @@ pub const glider_sight = 3000.0
 pub const bird_sight = 2000.0
 
 // There's lift all the way up to a young cloud. Under a mature one it's dying from the bottom up,
-// and under a fading one it's gone.
+// and under a fading one it's gone from low down, and is dying above.
 pub type Look = young | mature | fading
 
 pub data Cloud { position: Vec, look: Look, radius: F64 }
