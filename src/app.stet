@@ -42,6 +42,11 @@ pub fn App.beat(edit self) {
     @race.player.glider.stage is :towed
   }
 
+  // Once the player has let go, the line does drop.
+  claim if old @replay is none and not (old @race).player.is_over() and @helm.has_released {
+    @race.player.glider.stage is not :towed
+  }
+
   claim if old @replay is none and @replay is not none {
     @race.player.is_over() and every entry in @race.entries { entry.flight.is_over() }
   }

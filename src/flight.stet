@@ -178,6 +178,7 @@ pub spec fn Flight.may_know(self, sky: Sky, senses: Senses) -> Bool {
     and @is_trail_at(now, senses.trail)
     and identical(senses.altimeter, F64(@glider.height.floor_div(10_000) * 10))
     and senses.signs.is_in_sight_of(@glider.position)
+    and identical(senses.time, F64(now) * 0.25)
     and identical(senses.position, @glider.position)
     and identical(senses.heading, @glider.heading)
     and senses.airspeed == @glider.airspeed

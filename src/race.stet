@@ -76,6 +76,13 @@ fn Entry.think(edit self, sky: Sky, circling: [Circler]) {
   claim before Pilot.decide(_, senses) { (old @flight).may_know(sky, senses) }
   claim identical(@flight, old @flight)
 
+  // Its controls are then just what it decided.
+  claim if (old @flight).is_over() {
+    identical(@controls, old @controls)
+  } else {
+    last Pilot.decide returned decided and identical(@controls, decided)
+  }
+
   if @flight.is_over() { return }
   @controls = @pilot.decide(@flight.senses(sky, circling, pilot.remembered_ticks))
 }

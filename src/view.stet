@@ -11,6 +11,7 @@ import ./hindsight
 import ./map
 import ./palette { range_color, white }
 import ./panel { run }
+import ./race
 import ./replay { Replay }
 import ./sky
 
@@ -19,6 +20,7 @@ import ./sky
 pub fn show(edit app: App) {
   claim before helm.Helm.release(_) { last ui.is_pressed(key) returned true and key == :char(' ') }
   claim never uses Replay.new except [App.beat]
+  claim never uses race.Race.advance except [App.beat]
 
   if ui.is_pressed(:char('q')) { ui.quit() }
   if app.shows_card {
