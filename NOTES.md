@@ -5,6 +5,17 @@
   the air was felt, once the gauge has reported it, so the newest stretch has no color yet.
 - The spec doesn't say what speed the marked range is for. Here it's the cruising speed that the
   player has chosen, so flying faster visibly costs range.
+- Should the range allow for sink? The spec says only "no further lift", so here it assumes still
+  air. Through the real thermals, one glide in ten to the disk's very edge lands short, by up to
+  1.1 km. Of 2,000 final glides begun as soon as the Glide line allowed, none did. A margin for sink
+  would shrink every range.
+- Should the altimeter be late too? Here it isn't, so on one entry into lift in ten it steps up
+  about a second before the gauge shows a climb. A late one would overstate the range in a descent.
+- May a rival judge heights exactly? Rivals are told how high the birds and circling gliders in
+  sight are, and allow for the thermal's lean by that. The player's map shows no such heights.
+  It could show them, or rivals could be made to guess.
+- Should the standings show rivals who are out of sight? Here they always do, so a distance that
+  stops shrinking tells the player that a rival has found lift. Rivals don't use the standings.
 
 ## Rules that must always hold
 1. Only I decide when to drop my towline, and I never get it back.
@@ -29,9 +40,9 @@
 - Thermals rise only from wheat and plowed fields, are ringed by sink, and end at the cloud base.
   None starts after 90 minutes. The wind is the same everywhere, all day.
 - Clouds can be seen from 7 km, gliders from 3 km and birds from 2 km, by player and rivals alike.
-  The standings are always shown, and the rivals don't use them.
+  A cloud fades only once its thermal has died at 200 m, and there may still be lift higher up.
 - The altimeter reads in steps of 10 m, rounded down, so that it can't stand in for the gauge.
-- The range sets aside some 20 seconds of height for turning onto each leg. It doesn't allow for sink.
+- The range sets aside some 20 seconds of height for turning onto each leg.
   Below 70 m nothing is marked, since a place close by can take more than a whole circle to reach.
   The Glide line still counts that height, since it only has to get within 400 m of home.
 - A thermal is missed if it would have given 1.5 m/s at the player's height, both by itself and with

@@ -36,6 +36,7 @@ It needs a UTF-8 terminal with 256 colors or more, and at least 80 by 24. A larg
 Each proof covers the calls that return, so none rules out a panic.
 - **The tow.** The glider leaves the tow just when its controls say so, and is never on tow again.
   The game asks for that only when Space is pressed: not for another flying key, or as time passes.
+  Once it has asked, the line drops as soon as the race moves on.
 - **No power.** Off tow, a glider sinks at least a meter a second through the air, whatever the
   pilot does, and gains height only where the sky's air is rising.
 - **The same glider in the same air.** Each tick moves the player and every rival by one rule, in
@@ -43,33 +44,34 @@ Each proof covers the calls that return, so none rules out a panic.
 - **What a pilot is told.** The gauge is the glider's true climb of exactly ten ticks, or 2½
   seconds, before. Its average and the trail's climbs are as late, and the altimeter is rounded down
   to 10 m. Every cloud, flock and circling glider that's reported is within sight.
-- **Rivals** decide from just that record. The build also refuses any use of the sky's module in
-  theirs.
+- **Rivals** decide from just that record, and that decision sets their controls. The build also
+  refuses any use of the sky's module in theirs.
 - **The live map and instruments** are handed that record, and the map only rivals within 3 km. The
   live screen never asks for the lift at a place, and the replay opens only once every flight is
   over. The proof stops at what they're handed: what they draw from it is only tested.
 - **The range's inputs.** The disk, the blue of the route and the bar, and the Glide line are all
   worked out from the real wind, the chosen speed and the altimeter. That the answer can be flown is
   only tested.
-- **The course.** A point counts just when it's the next one and the glider is in its zone, and
-  never on tow. Nobody is listed as home without all four in order, and a flight that's over doesn't
-  change.
+- **The course.** A point counts just when it's the next one and the glider is in its zone, even
+  as it touches down, and never on tow. Nobody is listed as home without all four in order, and a
+  flight that's over doesn't change.
 - **The replay.** A flight's record gains each tick's real glider and climb, and its past never
   changes. The lift that the replay paints is worked out from the race's own sky, at the replay's
   moment and the height flown then. Its colors and places on the screen are only tested.
 
 ## What's only tested
 - **The gliding range.** The tests fly the real glider to within 20 m of places on its edge and all
-  over its inside, from any height, in many winds and from many attitudes. Places inside are flown
-  to with the player's banks alone, too. Other tests read the range and the Glide line off the
-  screen, and fly to see that they're true.
+  over its inside, from any height, in many winds and from many attitudes, including fast turns the
+  wrong way. Places inside are flown to with the player's banks alone, too. Other tests read the
+  range and the Glide line off the screen, and fly to see that they're true. All of those flights
+  meet no sink. The bar is blue up to a point just when that point is in range.
 - **That nothing hidden shows.** The live screen is the same whatever the air of the last ten ticks
   was, apart from the altimeter. The map is the same with or without a rival who's out of sight.
-- **That all in sight is reported and drawn,** and that a cloud doesn't give away its thermal's
-  strength.
-- **That rivals fly as they decided.** Twins that are fed from the recorded heights make the same
-  choices. Rivals usually get round.
-- **The replay's screen,** against notes taken during the flight, and its missed thermals, against a
-  plain model of the rule.
+- **That all in sight is reported and drawn,** that what's reported is really there, and that a
+  cloud doesn't give away its thermal's strength.
+- **That nothing else works a rival's controls.** Twins that are fed from the recorded heights make
+  the same choices. Rivals usually get round.
+- **The replay's screen,** against notes taken during the flight. Its missed thermals are checked
+  against a plain model of the rule, and the time spent circling against the turns that were flown.
 - That the other keys set the right controls, the weather, the size of the zones, the order of the
   standings and the rest of the screens.
