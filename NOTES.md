@@ -1,21 +1,7 @@
 # Notes
 
 ## Open questions
-- The spec doesn't say whether the trail shares the gauge's lag. Here each reading is painted where
-  the air was felt, once the gauge has reported it, so the newest stretch has no color yet.
-- The spec doesn't say what speed the marked range is for. Here it's the cruising speed that the
-  player has chosen, so flying faster visibly costs range.
-- Should the range allow for sink? The spec says only "no further lift", so here it assumes still
-  air. Through the real thermals, one glide in ten to the disk's very edge lands short, by up to
-  1.1 km. Of 2,000 final glides begun as soon as the Glide line allowed, none did. A margin for sink
-  would shrink every range.
-- Should the altimeter be late too? Here it isn't, so on one entry into lift in ten it steps up
-  about a second before the gauge shows a climb. A late one would overstate the range in a descent.
-- May a rival judge heights exactly? Rivals are told how high the birds and circling gliders in
-  sight are, and allow for the thermal's lean by that. The player's map shows no such heights.
-  It could show them, or rivals could be made to guess.
-- Should the standings show rivals who are out of sight? Here they always do, so a distance that
-  stops shrinking tells the player that a rival has found lift. Rivals don't use the standings.
+None.
 
 ## Rules that must always hold
 1. Only I decide when to drop my towline, and I never get it back.
@@ -23,9 +9,15 @@
 3. The gauge is always late by the same short time, and my trail never gives away the air any
    sooner. Only the replay shows the air itself.
 4. Rivals fly the same glider in the same air, and know only what their gauges and eyes tell them.
-5. If a place is marked in range, I can glide there in this wind with no more lift.
+5. If a place is marked in range, I can glide there in this wind, through air that neither rises nor
+   sinks.
 6. Turning points count only in the set order, and nobody finishes without rounding them all.
 7. The replay shows the flight and the air as they really were.
+8. If I take over at the advised moment, set the advised speed and press Enter, I get home in
+   exactly the time that I was told.
+9. If I take over anywhere, and press the same keys at the same moments as before, everyone flies
+   exactly as before.
+10. Practice never changes my real result, or passes for it.
 
 ## Other rules
 - Everyone takes off together, and the clock runs from takeoff, so time on tow counts.
@@ -41,15 +33,42 @@
   None starts after 90 minutes. The wind is the same everywhere, all day.
 - Clouds can be seen from 7 km, gliders from 3 km and birds from 2 km, by player and rivals alike.
   A cloud fades only once its thermal has died at 200 m, and there may still be lift higher up.
-- The altimeter reads in steps of 10 m, rounded down, so that it can't stand in for the gauge.
+- Eyes can judge a height. Rivals know how high the birds and circling gliders in sight are, though
+  the player's map shows no heights.
+- The standings always list every rival, in sight or not. Rivals don't use them.
+- The trail shares the gauge's lag. Each reading is painted where the air was felt, once the gauge
+  has reported it, so the newest stretch has no color yet.
+- The altimeter isn't late. It reads in steps of 10 m, rounded down, so that it can't stand in for
+  the gauge.
+- The range is for the cruising speed that the player has chosen.
+- The range is for still air, with no margin for sink, so a glide to its very edge may land short.
 - The range sets aside some 20 seconds of height for turning onto each leg.
   Below 70 m nothing is marked, since a place close by can take more than a whole circle to reach.
   The Glide line still counts that height, since it only has to get within 400 m of home.
 - A thermal is missed if it would have given 1.5 m/s at the player's height, both by itself and with
   the air around it, came within 900 m while the player was at least 250 m below the clouds, and was
-  circled in for less than 30 seconds.
-- In the results and the replay, circling is any turn off tow that goes all the way round, however
-  gently, and it includes up to 10 seconds at a time of leveling out. Rivals have no such hindsight,
-  and take any glider in more than a gentle bank to be circling.
+  circled in for less than 30 seconds. A moment doesn't count toward a miss if the Glide line said
+  home at the speed then set, or if the player was on tow and the tug's own rate of climb was as
+  good as the thermal's. Circling at such a moment still counts as using the thermal.
+- In the results, the replay and the analysis, circling is any turn off tow that goes all the way
+  round, however gently, and it includes up to 10 seconds at a time of leveling out. Rivals have no
+  such hindsight, and take any glider in more than a gentle bank to be circling.
 - When the player's flight ends, the rivals' are flown out at once, so the results are final.
+- In the analysis, a climb is one spell of circling, even one that lost height, and all other time
+  off tow is gliding. The average rate is all the height gained over all the time spent climbing.
+- A pilot's three times, as shown, add up to that pilot's clock, so each may be rounded either way.
+  If the player and a rival got home, the gap to the fastest rival is split by those shown times.
+- The best glide is sought from each moment off tow when the clock reached a multiple of ten seconds
+  and some cruising speed would have made the Glide line say home. Each is flown through the real
+  air at the fastest such speed, as after Enter. The best is home soonest, to the quarter second,
+  and of equals it's the earliest.
+- The best glide is advised if the player landed out, or if it saves ten seconds or more as shown.
+  Otherwise there was little to gain or, after a landing with no such glide, no way home was found.
+- The player can take over at any moment of the replay that's off tow and before the flight's end.
+  The flight goes on from there, paused and at the usual pace, with the same zoom as the replay.
+- A moment is as the clock reached it, before any key that was pressed then. So after taking over,
+  such a key has to be pressed again.
+- A flight that was taken over is practice. Its cockpit, results, replay and analysis say so, and
+  never say that the player won. The last two cover it from takeoff, in place of the flight before.
+  Its results give the real place and outcome too, until r or n starts a real race.
 - Nothing is saved between runs.
