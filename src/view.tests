@@ -1,50 +1,10 @@
-// A Session runs the view with no terminal.
 import ./course { Progress }
 import ./geometry
 import ./glider { Glider }
 import ./pilot { Pilot }
+import ./play { Game, at_briefing, down, left, start, up }
 import ./screens
 import ./senses { Senses }
-
-const left = "\x1b[D"
-const up = "\x1b[A"
-const down = "\x1b[B"
-
-type Game { app: App, session: ui.Session }
-
-fn at_briefing(day: Int, size: (Int, Int) = (80, 24)) -> Game {
-  var game = Game { app: App.new(day), session: ui.Session.new(size) }
-  _ = game.screen()
-  game
-}
-
-fn start(day: Int) -> Game {
-  var game = at_briefing(day)
-  game.press("\r")
-  game
-}
-
-fn Game.screen(edit self) -> Text {
-  @session.render((edit provider) => with ui.View = edit provider { show(edit @app) }).text()
-}
-
-fn Game.press(edit self, keys: Str) {
-  @session.send_keys(keys)
-  _ = @screen()
-}
-
-// Lets the screen's own timer run.
-fn Game.wait(edit self, eighths_of_a_second: Int) {
-  for _ in 0..eighths_of_a_second * 2 {
-    @session.advance(63ms)
-    _ = @screen()
-  }
-}
-
-// Flies on without drawing, which is much quicker.
-fn Game.skip(edit self, ticks: Int) {
-  for _ in 0..ticks / @app.pace.ticks { @app.beat() }
-}
 
 test "the race runs at the chosen pace, and stops while it's paused" {
   var game = start(1)
