@@ -72,9 +72,12 @@ pub fn Progress.visit(edit self, place: Vec) {
 }
 
 // The legs still to fly from this place, each of which ends at the edge of its point's zone.
-pub fn Progress.legs_from(self, place: Vec) -> List<Vec> {
+pub fn Progress.legs_from(self, place: Vec) -> List<Vec> { @course.legs_from(place, @reached) }
+
+// The same, for a glider that has reached this many points.
+pub fn Course.legs_from(self, place: Vec, reached: Size) -> List<Vec> {
   var legs = List<Vec>(), from = place
-  for point in @course.points[@reached..] {
+  for point in @points[reached..] {
     leg = (point - from).normalize_or_zero() * max(distance(from, point) - zone_radius, 0.0)
     legs.push(leg)
     from = from + leg

@@ -107,7 +107,7 @@ fn find_misses(flight: Flight, sky: Sky, was_circling: [Bool]) -> List<Miss> {
       // A neighbor's sink may spoil it.
       cores = sky.cores_near(core.center, circle_radius, height, seconds_at(tick))
       climb = climb_in(cores, core.center)
-      if climb < good_climb { continue }
+      if climb < good_climb or was_right_to_pass(flight, tick, sky.wind, climb) { continue }
       is_to_right = turn_between(plane.heading, heading_of(core.center - plane.position)) > 0.0
       encounter.closest = Miss { tick, center: core.center, distance: gap, is_to_right, climb }
     }
@@ -117,6 +117,13 @@ fn find_misses(flight: Flight, sky: Sky, was_circling: [Bool]) -> List<Miss> {
     .filter(encounter => encounter.seconds_circled < seconds_to_use)
     .filter_map(encounter => encounter.closest)
     .sorted_by(miss => miss.tick)
+}
+
+// A climb is no use with home in range, or behind a tug that climbs as well.
+fn was_right_to_pass(flight: Flight, tick: Size, wind: Vec, climb: F64) -> Bool {
+  fix = flight.track[tick]
+  flight.had_home_in_range(tick, wind, fix.cruise)
+    or (fix.glider.stage is :towed and to_meters(glider.tow_climb(fix.glider.height)) >= climb)
 }
 
 // The average rate of climb round a circle about this place.

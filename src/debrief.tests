@@ -1,6 +1,8 @@
 import ./course { Course }
 import ./geometry { vec }
 import ./glider { Controls }
+import ./format
+import ./play { Game }
 import ./race { Race }
 import ./sky { Thermal }
 
@@ -74,7 +76,8 @@ fn next_banked(flight: Flight, from: Int, direction: Int) -> Int? {
 }
 
 // The rule in NOTES.md, a thermal at a time. Each miss is given by its tick and its center.
-fn plain_misses(flight: Flight, sky: Sky) -> List<(Int, Vec)> {
+// `says_home` has what the Glide line said at each tick.
+fn plain_misses(flight: Flight, sky: Sky, says_home: [Bool]) -> List<(Int, Vec)> {
   var thermals = List<Thermal>(), misses = List<(Int, Vec)>()
   for tick in 0..=flight.ticks() by 100 {
     for thermal in sky.thermals_near(
@@ -98,9 +101,12 @@ fn plain_misses(flight: Flight, sky: Sky) -> List<(Int, Vec)> {
 
       if gap > 900.0 or height >= sky.cloud_base - 250.0 { continue }
       alone = lift_among([core], core.center + vec(0.0, 68.0)) - 1.287
-      if alone >= 1.5 and real_climb(sky, core.center, plane, tick) >= 1.5 {
-        passes.push((gap, tick, core.center))
+      climb = real_climb(sky, core.center, plane, tick)
+      if says_home[tick] or (plane.stage is :towed and (900.0 - height) / 160.0 >= climb) {
+        continue
       }
+
+      if alone >= 1.5 and climb >= 1.5 { passes.push((gap, tick, core.center)) }
     }
 
     (_, tick, center) = passes.min_by(pass => pass.0) else continue
@@ -110,13 +116,28 @@ fn plain_misses(flight: Flight, sky: Sky) -> List<(Int, Vec)> {
   misses
 }
 
+// What the live Glide line says.
+fn says_home(flight: Flight, sky: Sky, cruise: glider.Airspeed) -> Bool {
+  flight.senses(sky, [], 0).spare_height(cruise) >= 0.0
+}
+
 test "the misses are just those that the rule names, each where it was closest" {
   set_time_limit(120s)
   var race = Race.new(each(1..=3))
-  race.run_out()
-  for flight in race.entries.map(entry => entry.flight) + [straight_glide(race.day)] {
+
+  // The player tows for 150 seconds, and then glides straight on.
+  var said: List<List<Bool>> = List.filled(4, [false])
+  while not race.player.is_over() or race.entries.any(entry => not entry.flight.is_over()) {
+    race.advance(Controls { release: race.tick >= 600 })
+    said[0].push(says_home(race.player, race.sky, 110))
+    for index, entry in race.entries {
+      said[index + 1].push(says_home(entry.flight, race.sky, entry.controls.cruise))
+    }
+  }
+
+  for index, flight in [race.player] + race.entries.map(entry => entry.flight) {
     misses = Debrief.of(flight, race.sky).misses
-    plain = plain_misses(flight, race.sky)
+    plain = plain_misses(flight, race.sky, said[index])
     expect misses.size == plain.size and misses.all(miss => plain.has((miss.tick, miss.center)))
     expect misses.map(miss => miss.tick).is_sorted()
     for miss in misses {
@@ -272,4 +293,18 @@ test "a thermal that its neighbor's sink spoils isn't a good one" {
   for miss in misses {
     expect real_climb(sky, miss.center, flight.track[miss.tick].glider, miss.tick) >= 1.5
   }
+}
+
+fn misses_in(game: Game) -> List<Miss> {
+  game.app.replay?.debrief.misses else panic("the flight isn't over")
+}
+
+test "a thermal is missed on tow only if it beats the tug" {
+  [miss] = misses_in(play.second_on_day_109()) else panic("there should be one miss")
+  expect format.clock(miss.tick) == "2:55" and format.rate(miss.climb) == "+2.3"
+}
+
+test "a thermal is missed on the final glide only if home is out of range at the speed set" {
+  expect misses_in(play.short_on_day_48()).size == 4
+  expect misses_in(play.home_on_day_48()).map(miss => format.clock(miss.tick)) == ["5:09", "6:17"]
 }

@@ -1,16 +1,17 @@
 // One glider's race, from takeoff until it finishes or lands, with a record of every tick.
 import ./course { Course, Progress, zone_radius }
 import ./gauge { Gauge, average_ticks, lag_ticks }
-import ./geometry { distance, origin, whole }
-import ./glider { Air, Controls, Glider, tick_seconds, ticks_per_second, to_meters }
+import ./geometry { Vec, distance, origin, whole }
+import ./glide { Glide }
+import ./glider { Air, Airspeed, Controls, Glider, tick_seconds, ticks_per_second, to_meters }
 import ./lookout { look_around }
 import ./senses { Mark, Senses }
 import ./signs { Circler }
 import ./sky { Sky }
 
-// The glider after a tick, how fast it climbed during that tick, in meters a second, and how many
-// points it had reached.
-pub data Fix { glider: Glider, climb: F64, reached: Size }
+// The glider after a tick, how fast it climbed during that tick, in meters a second, how many
+// points it had reached, and the cruising speed that was set.
+pub data Fix { glider: Glider, climb: F64, reached: Size, cruise: Airspeed }
 
 pub type Flight {
   pub readonly glider: Glider,
@@ -42,7 +43,8 @@ spec fn in_meters(millimeters: Int) -> F64 { F64(millimeters) / 1000.0 }
 
 pub fn Flight.new(course: Course, heading: F64) -> Flight {
   glider = Glider.on_tow(origin, heading)
-  Flight { glider, progress: Progress.new(course), track: [Fix { glider, climb: 0.0, reached: 0 }] }
+  takeoff = Fix { glider, climb: 0.0, reached: 0, cruise: Controls {}.cruise }
+  Flight { glider, progress: Progress.new(course), track: [takeoff] }
 }
 
 pub fn Flight.is_over(self) -> Bool { @progress.is_finished() or @glider.stage is :landed }
@@ -104,7 +106,12 @@ pub fn Flight.advance(edit self, sky: Sky, controls: Controls) {
   climb = (@glider.height - height_before) * ticks_per_second
   @gauge.feel(climb)
   if @glider.stage is not :towed { @progress.visit(@glider.position) }
-  @track.push(Fix { glider: @glider, climb: to_meters(climb), reached: @progress.reached })
+  @track.push(Fix {
+    glider: @glider,
+    climb: to_meters(climb),
+    reached: @progress.reached,
+    cruise: controls.cruise,
+  })
 }
 
 fn in_millimeters(meters: F64) -> Int {
@@ -125,6 +132,16 @@ pub fn Flight.fix_at(self, tick: Size) -> Fix {
 }
 
 pub fn Flight.distance_left(self) -> F64 { @progress.distance_left(@glider.position) }
+
+fn altimeter(glider: Glider) -> F64 { F64(glider.height / 10_000 * 10) }
+
+// Whether the Glide line would have said home at a tick, with this cruising speed set.
+pub fn Flight.had_home_in_range(self, tick: Size, wind: Vec, cruise: Airspeed) -> Bool {
+  fix = @track[tick]
+  legs = @progress.course.legs_from(fix.glider.position, fix.reached)
+  glide = Glide { wind, airspeed: fix.glider.airspeed, cruise }
+  glide.spare_height(legs, altimeter(fix.glider)) >= 0.0
+}
 
 // Each mark is where the glider was. The last ten tell nothing of the air, and the others nothing
 // that was felt since.
@@ -199,7 +216,7 @@ pub fn Flight.senses(self, sky: Sky, circling: [Circler], trail_ticks: Size) -> 
     position: @glider.position,
     heading: @glider.heading,
     airspeed: @glider.airspeed,
-    altimeter: F64(@glider.height / 10_000 * 10),
+    altimeter: altimeter(@glider),
     gauge: to_meters(@gauge.reading()),
     gauge_stage: @track[max(@ticks() - lag_ticks, 0)].glider.stage,
     average: to_meters(@gauge.average()),
