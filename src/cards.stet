@@ -1,7 +1,7 @@
 // The words on the cards that are shown before and after a flight.
 import extra/tui { Run }
+import ./climbs { average_rate, total_ticks }
 import ./debrief { Debrief }
-import ./flight { seconds_at }
 import ./format
 import ./geometry { whole }
 import ./palette { climb_color, course_color, gray, range_color, white }
@@ -67,9 +67,8 @@ fn verdict(standings: [Standing]) -> Text {
 }
 
 fn circling(debrief: Debrief) -> Text {
-  if debrief.circling_ticks == 0 { return "never stopped to climb" }
-  rate = format.rate(debrief.circling_gain / seconds_at(debrief.circling_ticks))
-  "circled for {format.clock(debrief.circling_ticks)} at {rate} m/s"
+  rate = average_rate(debrief.climbs) else return "never stopped to climb"
+  "circled for {format.clock(total_ticks(debrief.climbs))} at {format.rate(rate)} m/s"
 }
 
 fn misses(debrief: Debrief) -> Text {

@@ -1,6 +1,7 @@
 // What a finished flight did with the air, and what it missed.
 import math { tau }
-import ./flight { Fix, Flight, seconds_at }
+import ./climbs { Climb, find_climbs }
+import ./flight { Flight, seconds_at }
 import ./geometry { Vec, along, distance, heading_of, turn_between }
 import ./glider { ticks_per_second, to_meters }
 import ./sky { Core, Sky, lift_among }
@@ -13,9 +14,6 @@ const seconds_to_use = 30
 // At two steps of bank.
 const circle_radius = 68.0
 
-// A pilot may level out for this many ticks, to move the circle, and still be circling.
-const longest_leveling = 10 * ticks_per_second
-
 // The closest that the glider came to a thermal that it missed.
 pub data Miss {
   tick: Size,
@@ -27,78 +25,33 @@ pub data Miss {
 
 pub data Debrief {
   release_height: F64,
-  circling_ticks: Size,
-  circling_gain: F64,
+  climbs: List<Climb>,
   misses: List<Miss>,  // in the order they were passed
 }
 
 data Encounter { seconds_circled: Int = 0, closest: Miss? = none }
 
 pub fn Debrief.of(flight: Flight, sky: Sky) -> Debrief {
-  last_towed =
-    flight.track.last_where(fix => fix.glider.stage is :towed) else panic("a flight starts on tow")
-  was_circling = find_circling(flight.track)
-  var circling_gain = 0.0
-  for tick, fix in flight.track {
-    if was_circling[tick] { circling_gain += fix.climb * glider.tick_seconds }
-  }
-
+  climbs = find_climbs(flight)
   Debrief {
-    release_height: to_meters(last_towed.glider.height),
-    circling_ticks: was_circling.count(is_circling => is_circling),
-    circling_gain,
-    misses: find_misses(flight, sky, was_circling),
+    release_height: flight.release_height(),
+    misses: find_misses(flight, sky, climbs),
+    climbs,
   }
 }
 
-// Says for each tick whether it was part of a turn that went all the way round.
-fn find_circling(track: [Fix]) -> List<Bool> {
-  var was_circling = List.filled(track.size, false)
-  for (first, last) in find_turns(track) {
-    if not goes_round(track[first..=last]) { continue }
-    for tick in first..=last { was_circling[tick] = true }
-  }
-
-  was_circling
-}
-
-// The first and last tick of each spell of banking off tow.
-fn find_turns(track: [Fix]) -> List<(Size, Size)> {
-  var turns = List<(Size, Size)>()
-  for tick, fix in track {
-    if fix.glider.stage is :towed or fix.glider.pull.abs() < glider.pull_of(1) { continue }
-    if edit turns.last() is some(turn) and tick - turn.1 <= longest_leveling {
-      turn.1 = tick
-    } else {
-      turns.push((tick, tick))
-    }
-  }
-
-  turns
-}
-
-// Circles to the left and then to the right don't cancel out.
-fn goes_round(turn: [Fix]) -> Bool {
-  var turned = 0.0, leftmost = 0.0, rightmost = 0.0
-  for tick in 1..turn.size {
-    turned += turn_between(turn[tick - 1].glider.heading, turn[tick].glider.heading)
-    (leftmost, rightmost) = (min(leftmost, turned), max(rightmost, turned))
-  }
-
-  rightmost - leftmost >= tau
-}
-
-fn find_misses(flight: Flight, sky: Sky, was_circling: [Bool]) -> List<Miss> {
+fn find_misses(flight: Flight, sky: Sky, climbs: [Climb]) -> List<Miss> {
   // A thermal is known by its start, which is drawn at random for each block of fields.
   var encounters = Map<u64, Encounter>()
   for tick in 0..=flight.ticks() by ticks_per_second {
     plane = flight.track[tick].glider
     height = to_meters(plane.height)
+    is_circling = climbs.any(climb => climb.first <= tick <= climb.last)
     for thermal in sky.thermals_near(plane.position, nearby, height, seconds_at(tick)) {
       core = sky.core_of(thermal, height, seconds_at(tick))
       gap = distance(plane.position, core.center)
       edit encounter = encounters.get_or_insert(thermal.start.bits(), Encounter {})
-      if was_circling[tick] and gap < core.radius { encounter.seconds_circled += 1 }
+      if is_circling and gap < core.radius { encounter.seconds_circled += 1 }
 
       // Just under the clouds there's little left to gain.
       is_worth_it = climb_in([core], core.center) >= good_climb and height < sky.cloud_base - 250.0

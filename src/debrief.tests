@@ -1,3 +1,4 @@
+import ./climbs { total_gain, total_ticks }
 import ./course { Course }
 import ./geometry { vec }
 import ./glider { Controls }
@@ -33,7 +34,9 @@ test "each miss was real lift, near the glider and at its height" (day: u32) {
 test "a straight glide misses thermals, and gains nothing by circling" {
   debriefs = List.filled_by(5, day => Debrief.of(straight_glide(day), Sky.new(day)))
   expect debriefs.sum(debrief => debrief.misses.size) >= 5
-  expect debriefs.all(debrief => debrief.circling_ticks == 0 and debrief.release_height > 400.0)
+  expect debriefs.all(
+    debrief => total_ticks(debrief.climbs) == 0 and debrief.release_height > 400.0
+  )
 }
 
 test "a thermal that was climbed in isn't missed" {
@@ -41,7 +44,7 @@ test "a thermal that was climbed in isn't missed" {
   race.run_out()
   flight = race.entries[each(0..3)].flight
   debrief = Debrief.of(flight, race.sky)
-  expect debrief.circling_gain > 300.0
+  expect total_gain(debrief.climbs) > 300.0
   for miss in debrief.misses {
     expect not (miss.distance < 150.0 and flight.track[miss.tick].glider.is_turning_hard())
   }
@@ -186,7 +189,7 @@ test "the debrief has the real height of release, and the real gain from circlin
 
   debrief = Debrief.of(flight, Sky.new(1))
   expect debrief.release_height == F64(released_at) / 1000.0
-  expect gain != 0 and debrief.circling_gain.is_near(F64(gain) / 1000.0, 0.001)
+  expect gain != 0 and total_gain(debrief.climbs).is_near(F64(gain) / 1000.0, 0.001)
 }
 
 test "climbing in wide circles is circling, and doesn't miss the thermal" {
@@ -209,7 +212,7 @@ test "climbing in wide circles is circling, and doesn't miss the thermal" {
 
   expect flight.glider.height - before > 80_000
   debrief = Debrief.of(flight, sky)
-  expect debrief.circling_gain > 80.0
+  expect total_gain(debrief.climbs) > 80.0
   expect debrief.misses.all(miss => distance(miss.center, core) > 300.0)
 }
 
@@ -222,7 +225,7 @@ test "turning for the next point isn't circling" {
     })
   }
 
-  expect flight.progress.reached == 2 and Debrief.of(flight, Sky.new(1)).circling_ticks == 0
+  expect flight.progress.reached == 2 and total_ticks(Debrief.of(flight, Sky.new(1)).climbs) == 0
 }
 
 type Seconds = Int where 0 <= it <= 60
@@ -247,7 +250,7 @@ fn check_circling_time(turns: [(glider.Bank, Seconds)]) {
     if turned > 360.0 { circled += seconds }
   }
 
-  expect (Debrief.of(flight, sky).circling_ticks - circled * 4).abs() <= 8 * turns.size
+  expect (total_ticks(Debrief.of(flight, sky).climbs) - circled * 4).abs() <= 8 * turns.size
 }
 
 test "a whole circle counts at any bank, and less than one doesn't" {
@@ -271,7 +274,7 @@ test "leveling for a moment, to move the circle, doesn't end the circling" {
     flight.advance(Sky.new(1), Controls { steering, cruise: 80, release: true })
   }
 
-  expect (Debrief.of(flight, Sky.new(1)).circling_ticks - 75 * 4).abs() <= 8
+  expect (total_ticks(Debrief.of(flight, Sky.new(1)).climbs) - 75 * 4).abs() <= 8
 }
 
 // What a glider climbs at in a circle about this place, in the sky's own lift.

@@ -51,6 +51,13 @@ pub fn Flight.is_over(self) -> Bool { @progress.is_finished() or @glider.stage i
 
 pub fn Flight.ticks(self) -> Size { @track.size - 1 }
 
+// The last tick that was flown on tow, which is also how many were.
+pub fn Flight.tow_ticks(self) -> Size {
+  @track.find_last_where(fix => fix.glider.stage is :towed) else panic("a flight starts on tow")
+}
+
+pub fn Flight.release_height(self) -> F64 { to_meters(@track[@tow_ticks()].glider.height) }
+
 pub fn seconds_at(tick: Int) -> F64 { F64(tick) * tick_seconds }
 
 // For claims, which can't call a method that edits.

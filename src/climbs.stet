@@ -1,0 +1,68 @@
+// The climbs of a flight. A climb is one spell of circling, whether or not it gained any height.
+import math { tau }
+import ./flight { Fix, Flight, seconds_at }
+import ./geometry { turn_between }
+import ./glider { ticks_per_second, to_meters }
+
+// A pilot may level out for this many ticks, to move the circle, and still be circling.
+const longest_leveling = 10 * ticks_per_second
+
+// It covers the ticks from `first` to `last`, and its heights are in meters.
+pub data Climb { first: Size, last: Size, height_in: F64, height_out: F64 }
+
+pub fn Climb.ticks(self) -> Int { @last + 1 - @first }
+
+pub fn Climb.gain(self) -> F64 { @height_out - @height_in }
+
+pub fn Climb.rate(self) -> F64 { @gain() / seconds_at(@ticks()) }
+
+pub fn total_ticks(climbs: [Climb]) -> Int { climbs.sum(climb => climb.ticks()) }
+
+pub fn total_gain(climbs: [Climb]) -> F64 {
+  var gain = 0.0
+  for climb in climbs { gain += climb.gain() }
+  gain
+}
+
+// A long climb counts for more than a short one.
+pub fn average_rate(climbs: [Climb]) -> F64? {
+  if climbs.is_empty() { none } else { total_gain(climbs) / seconds_at(total_ticks(climbs)) }
+}
+
+// The turns off tow that went all the way round, in order.
+pub fn find_climbs(flight: Flight) -> List<Climb> {
+  find_turns(flight.track)
+    .filter(((first, last)) => goes_round(flight.track[first..=last]))
+    .map(((first, last)) => Climb {
+      first,
+      last,
+      height_in: to_meters(flight.track[first - 1].glider.height),
+      height_out: to_meters(flight.track[last].glider.height),
+    })
+}
+
+// The first and last tick of each spell of banking off tow.
+fn find_turns(track: [Fix]) -> List<(Size, Size)> {
+  var turns = List<(Size, Size)>()
+  for tick, fix in track {
+    if fix.glider.stage is :towed or fix.glider.pull.abs() < glider.pull_of(1) { continue }
+    if edit turns.last() is some(turn) and tick - turn.1 <= longest_leveling {
+      turn.1 = tick
+    } else {
+      turns.push((tick, tick))
+    }
+  }
+
+  turns
+}
+
+// Circles to the left and then to the right don't cancel out.
+fn goes_round(turn: [Fix]) -> Bool {
+  var turned = 0.0, leftmost = 0.0, rightmost = 0.0
+  for tick in 1..turn.size {
+    turned += turn_between(turn[tick - 1].glider.heading, turn[tick].glider.heading)
+    (leftmost, rightmost) = (min(leftmost, turned), max(rightmost, turned))
+  }
+
+  rightmost - leftmost >= tau
+}
