@@ -138,6 +138,13 @@ pub fn Race.standings(self) -> List<Standing> {
   })
 }
 
+// The player's flight, if there's no rival.
+pub fn Race.flight_of(self, rival: Rival?) -> read Flight {
+  if rival is none { return @player }
+  entry = @entries.first_where(entry => entry.rival == rival) else panic("every rival is entered")
+  entry.flight
+}
+
 pub fn outcome_of(flight: Flight) -> Outcome {
   // Nobody is listed as home without all four points.
   claim (result is :finished(_)) == (flight.progress.reached == 4)

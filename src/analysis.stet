@@ -1,0 +1,56 @@
+// Where each pilot's time went, in a race that's over.
+import ./climbs { Climb, find_climbs, total_ticks }
+import ./flight { Flight }
+import ./glider { ticks_per_second }
+import ./pilot { Rival }
+import ./race { Race, Standing }
+
+// In whole seconds, as they're shown.
+pub data Times { tow: Int, climbing: Int, gliding: Int }
+
+pub fn Times.total(self) -> Int { @tow + @climbing + @gliding }
+
+// Rounds the running totals and not the parts, so that the parts add up to the clock. Climbing
+// goes first, to come out as it does in the results.
+fn split_clock(ticks: Int, tow_ticks: Int, climbing_ticks: Int) -> Times {
+  climbing = climbing_ticks / ticks_per_second
+  not_gliding = (climbing_ticks + tow_ticks) / ticks_per_second
+  Times { tow: not_gliding - climbing, climbing, gliding: ticks / ticks_per_second - not_gliding }
+}
+
+pub data Row { standing: Standing, release_height: F64, times: Times, climbs: List<Climb> }
+
+fn Row.of(standing: Standing, flight: Flight) -> Row {
+  climbs = find_climbs(flight)
+  Row {
+    standing,
+    release_height: flight.release_height(),
+    times: split_clock(flight.ticks(), flight.tow_ticks(), total_ticks(climbs)),
+    climbs,
+  }
+}
+
+fn Row.is_home(self) -> Bool { @standing.outcome is :finished(_) }
+
+// In the standings' order.
+pub fn rows_of(race: Race) -> List<Row> {
+  race.standings().map(standing => Row.of(standing, race.flight_of(standing.rival)))
+}
+
+// How much longer the player took than a rival. A part is negative if the player gained by it.
+pub data Gap { rival: Rival, lost: Times }
+
+// The gap to the fastest rival, if that rival and the player both got home.
+pub fn gap_in(rows: [Row]) -> Gap? {
+  player = try rows.first_where(row => row.standing.rival is none and row.is_home())
+  fastest = try rows.first_where(row => row.standing.rival is not none and row.is_home())
+  Gap { rival: try fastest.standing.rival, lost: player.times.minus(fastest.times) }
+}
+
+fn Times.minus(self, other: Times) -> Times {
+  Times {
+    tow: @tow - other.tow,
+    climbing: @climbing - other.climbing,
+    gliding: @gliding - other.gliding,
+  }
+}
