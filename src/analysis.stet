@@ -33,9 +33,27 @@ fn Row.of(standing: Standing, flight: Flight) -> Row {
 fn Row.is_home(self) -> Bool { @standing.outcome is :finished(_) }
 
 // In the standings' order.
-pub fn rows_of(race: Race) -> List<Row> {
+fn rows_of(race: Race) -> List<Row> {
   race.standings().map(standing => Row.of(standing, race.flight_of(standing.rival)))
 }
+
+// The analysis while it's open, with one of the player's climbs chosen if there are any.
+pub type Analysis {
+  pub readonly rows: List<Row>,
+  pub readonly climbs: List<Climb>,
+  pub readonly chosen: Size = 0,
+}
+
+pub fn Analysis.of(race: Race) -> Analysis {
+  Analysis { rows: rows_of(race), climbs: find_climbs(race.player) }
+}
+
+// Moves up (-1) or down (1) the list of climbs, and stops at either end.
+pub fn Analysis.step(edit self, direction: Int) {
+  if 0 <= @chosen + direction < @climbs.size { @chosen += direction }
+}
+
+pub fn Analysis.chosen_climb(self) -> Climb? { @climbs.get(@chosen) }
 
 // How much longer the player took than a rival. A part is negative if the player gained by it.
 pub data Gap { rival: Rival, lost: Times }

@@ -1,4 +1,5 @@
 // The state of the game. This module knows nothing about the screen.
+import ./analysis { Analysis }
 import ./debrief { Debrief }
 import ./helm { Helm }
 import ./race { Race }
@@ -27,12 +28,24 @@ pub data App {
   is_paused: Bool = false,
   // The card is the briefing until the flight is over, and then the results. It stops the clock.
   shows_card: Bool = true,
-  replay: Replay? = none,  // there's none until the player's flight is over
+  replay: Replay? = none,      // there's none until the player's flight is over
+  analysis: Analysis? = none,  // while it's open, over the results or the replay
 }
 
 pub fn App.new(day: Int) -> App { App { race: Race.new(day) } }
 
 pub fn App.next_zoom(edit self) { @zoom = Zoom.all[(Int(@zoom) + 1) % Zoom.all.size] }
+
+pub fn App.open_analysis(edit self) { @analysis = Analysis.of(@race) }
+
+// Shows the replay at a moment, paused.
+pub fn App.show_moment(edit self, tick: Size) {
+  edit replay = @replay else panic("the flight isn't over")
+  replay.seek(tick - replay.tick)
+  @analysis = none
+  @shows_card = false
+  @is_paused = true
+}
 
 // Moves the race or the replay on by one beat of its pace.
 pub fn App.beat(edit self) {

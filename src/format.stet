@@ -4,10 +4,9 @@ import ./glider { ticks_per_second }
 import ./pilot { Rival }
 import ./race { Outcome }
 
-pub fn clock(ticks: Int) -> Text {
-  seconds = ticks / ticks_per_second
-  "{seconds / 60}:{(seconds % 60).zero_pad(2)}"
-}
+pub fn clock(ticks: Int) -> Text { minutes(ticks / ticks_per_second) }
+
+pub fn minutes(seconds: Int) -> Text { "{seconds / 60}:{(seconds % 60).zero_pad(2)}" }
 
 pub fn kilometers(meters: F64) -> Text { "{(meters / 1000.0).to_fixed(1)} km" }
 

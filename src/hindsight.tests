@@ -30,9 +30,10 @@ fn noted_flight(day: Int) -> (App, List<Note>) {
   (app, notes)
 }
 
+// At 25 rows, the map has 18.
 fn screen_at(take app: App, tick: Int) -> List<List<Cell>> {
   if edit app.replay is some(replay) { replay.seek(tick - replay.tick) }
-  screen_of(app)
+  screen_of(app, 25)
 }
 
 // The bottom row is left out, since the scale is over it.

@@ -3,6 +3,7 @@ import extra/term_ui as ui
 import ./app { App }
 import ./view
 
+pub const escape = "\x1b"
 pub const left = "\x1b[D"
 pub const right = "\x1b[C"
 pub const up = "\x1b[A"
@@ -29,6 +30,11 @@ pub fn Game.screen(edit self) -> Text {
 pub fn Game.press(edit self, keys: Str) {
   @session.send_keys(keys)
   _ = @screen()
+}
+
+// Whether some line has these words, however they're spaced.
+pub fn Game.shows(edit self, words: Str) -> Bool {
+  @screen().lines().any(line => line.words().list().join(" ").contains(words))
 }
 
 // Lets the screen's own timer run.

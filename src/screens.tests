@@ -10,9 +10,9 @@ import ./view
 
 pub data Cell { char: Char, style: Style }
 
-// The rows of an 80 by 24 screen.
-pub fn screen_of(take app: App) -> List<List<Cell>> {
-  var session = ui.Session.new((80, 24))
+// The rows of a screen that's 80 wide.
+pub fn screen_of(take app: App, rows: Int = 24) -> List<List<Cell>> {
+  var session = ui.Session.new((80, rows))
   cells_of(session.render((edit provider) => with ui.View = edit provider { view.show(edit app) }))
 }
 

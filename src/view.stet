@@ -1,6 +1,7 @@
 // What the screen shows, and what each key does.
 import extra/term_ui as ui
 import extra/tui { Frame, Run }
+import ./analysis { Analysis }
 import ./app { App, Pace }
 import ./cards
 import ./format
@@ -13,6 +14,7 @@ import ./palette { range_color, white }
 import ./panel { run }
 import ./race
 import ./replay { Replay }
+import ./report
 import ./sky
 
 // This runs again after every key or timer, so change the state only inside a handler, such as
@@ -23,12 +25,18 @@ pub fn show(edit app: App) {
   claim never uses race.Race.advance except [App.beat]
 
   if ui.is_pressed(:char('q')) { ui.quit() }
-  if app.shows_card {
+  if app.analysis is not none {
+    analysis_keys(edit app)
+  } else if app.replay is not none and ui.is_pressed(:char('a')) {
+    app.open_analysis()
+  } else if app.shows_card {
     card_keys(edit app)
   } else {
     clock_keys(edit app)
     if app.replay is none { flying_keys(edit app) } else { replay_keys(edit app) }
   }
+
+  if app.analysis is some(analysis) { return analysis_screen(app, analysis) }
 
   // The results go over the last view from the cockpit, so as not to spoil the replay.
   if not app.shows_card and app.replay is some(replay) {
@@ -42,12 +50,18 @@ pub fn show(edit app: App) {
 
 fn card(app: App) {
   (words, next) = if app.replay is some(replay) {
-    (cards.results(app.race, replay.debrief), "see the air you missed")
+    (
+      cards.results(app.race, replay.debrief),
+      key_list([("Enter", "see the air you missed"), ("a", "analysis")]),
+    )
   } else {
-    (cards.briefing(app.race), if app.race.tick == 0 { "take off" } else { "fly on" })
+    (
+      cards.briefing(app.race),
+      key_list([("Enter", if app.race.tick == 0 { "take off" } else { "fly on" })]),
+    )
   }
 
-  keys = key_list([("Enter", next), ("r", "restart"), ("n", "next day"), ("q", "quit")])
+  keys = next + key_list([("r", "restart"), ("n", "next day"), ("q", "quit")])
   ui.overlay(
     :center,
     width: :fixed(cards.width),
@@ -163,6 +177,7 @@ fn replay_screen(app: App, replay: Replay) {
 
   rows([
     hindsight.commentary(replay),
+    key_list([("a", "analysis")]),
     key_list([
       ("←→", "seek"),
       ("↑↓", "misses"),
@@ -173,6 +188,13 @@ fn replay_screen(app: App, replay: Replay) {
       ("q", "quit"),
     ]),
   ])
+}
+
+fn analysis_screen(app: App, analysis: Analysis) {
+  ui.canvas((edit frame) => report.draw(edit frame, "Analysis of day {app.race.day}", analysis))
+  leaving = key_list([("Esc", "back"), ("q", "quit")])
+  if analysis.climbs.is_empty() { return rows([leaving]) }
+  rows([key_list([("↑↓", "choose a climb"), ("Enter", "see it in the replay")]) + leaving])
 }
 
 fn pace_text(app: App) -> Str {
@@ -198,6 +220,16 @@ fn card_keys(edit app: App) {
   if ui.is_pressed(:enter) or ui.is_pressed(:escape) { app.shows_card = false }
   if ui.is_pressed(:char('r')) { app = App.new(app.race.day) }
   if ui.is_pressed(:char('n')) { app = App.new(app.race.day + 1) }
+}
+
+fn analysis_keys(edit app: App) {
+  if ui.is_pressed(:escape) { app.analysis = none }
+  edit analysis = app.analysis else return
+  if ui.is_pressed(:up) { analysis.step(-1) }
+  if ui.is_pressed(:down) { analysis.step(1) }
+  if analysis.chosen_climb() is some(climb) and ui.is_pressed(:enter) {
+    app.show_moment(climb.first)
+  }
 }
 
 fn flying_keys(edit app: App) {

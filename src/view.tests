@@ -255,7 +255,7 @@ test "every screen can be drawn at any size" {
   var game = landed(7)
   for size in [(0, 0), (1, 1), (29, 3), (5, 40), (40, 12), (200, 50)] {
     game.session.resize(size)
-    for keys in ["z", "\r", down, "z", "z", "z", "z", "?"] { game.press(keys) }
+    for keys in ["z", "a", play.escape, "\r", down, "z", "z", "z", "z", "?"] { game.press(keys) }
   }
 
   expect game.screen().contains("You landed")
