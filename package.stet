@@ -4,4 +4,4 @@ stet 55 sha384:26ddffcae810c9e652173bd82c143449b901fbec22662ef3d37be99e9c436ea6b
 limits src/main.stet
   may run nothing
   // Rivals and the player's instruments get nothing from the sky but what Senses holds.
-  only src/debrief, src/flight, src/hindsight, src/lookout, src/race may use src/sky.stet
+  only src/advice, src/debrief, src/flight, src/hindsight, src/lookout, src/race may use src/sky.stet

@@ -1,5 +1,7 @@
 // Where each pilot's time went, in a race that's over.
+import ./advice { Advice }
 import ./climbs { Climb, find_climbs, total_ticks }
+import ./debrief { Debrief }
 import ./flight { Flight }
 import ./glider { ticks_per_second }
 import ./pilot { Rival }
@@ -41,11 +43,12 @@ fn rows_of(race: Race) -> List<Row> {
 pub type Analysis {
   pub readonly rows: List<Row>,
   pub readonly climbs: List<Climb>,
+  pub readonly advice: Advice,
   pub readonly chosen: Size = 0,
 }
 
-pub fn Analysis.of(race: Race) -> Analysis {
-  Analysis { rows: rows_of(race), climbs: find_climbs(race.player) }
+pub fn Analysis.of(race: Race, debrief: Debrief) -> Analysis {
+  Analysis { rows: rows_of(race), climbs: debrief.climbs, advice: debrief.advice }
 }
 
 // Moves up (-1) or down (1) the list of climbs, and stops at either end.

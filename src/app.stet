@@ -36,7 +36,10 @@ pub fn App.new(day: Int) -> App { App { race: Race.new(day) } }
 
 pub fn App.next_zoom(edit self) { @zoom = Zoom.all[(Int(@zoom) + 1) % Zoom.all.size] }
 
-pub fn App.open_analysis(edit self) { @analysis = Analysis.of(@race) }
+pub fn App.open_analysis(edit self) {
+  replay = @replay else panic("the flight isn't over")
+  @analysis = Analysis.of(@race, replay.debrief)
+}
 
 // Shows the replay at a moment, paused.
 pub fn App.show_moment(edit self, tick: Size) {

@@ -56,6 +56,7 @@ pub fn results(race: Race, debrief: Debrief) -> List<List<Run>> {
     [],
     [run("You let go at {whole(debrief.release_height)} m, and {circling(debrief)}.")],
     [run(misses(debrief), white)],
+    [run(format.best_glide(debrief.advice), white)],
   ]
 }
 

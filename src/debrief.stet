@@ -1,5 +1,6 @@
 // What a finished flight did with the air, and what it missed.
 import math { tau }
+import ./advice { Advice }
 import ./climbs { Climb, find_climbs }
 import ./flight { Flight, seconds_at }
 import ./geometry { Vec, along, distance, heading_of, turn_between }
@@ -27,6 +28,7 @@ pub data Debrief {
   release_height: F64,
   climbs: List<Climb>,
   misses: List<Miss>,  // in the order they were passed
+  advice: Advice,
 }
 
 data Encounter { seconds_circled: Int = 0, closest: Miss? = none }
@@ -37,6 +39,7 @@ pub fn Debrief.of(flight: Flight, sky: Sky) -> Debrief {
     release_height: flight.release_height(),
     misses: find_misses(flight, sky, climbs),
     climbs,
+    advice: Advice.of(flight, sky),
   }
 }
 

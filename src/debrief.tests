@@ -79,7 +79,7 @@ fn next_banked(flight: Flight, from: Int, direction: Int) -> Int? {
 }
 
 // The rule in NOTES.md, a thermal at a time. Each miss is given by its tick and its center.
-// `says_home` has what the Glide line said at each tick.
+// `says_home` has what the Glide line said at each second.
 fn plain_misses(flight: Flight, sky: Sky, says_home: [Bool]) -> List<(Int, Vec)> {
   var thermals = List<Thermal>(), misses = List<(Int, Vec)>()
   for tick in 0..=flight.ticks() by 100 {
@@ -104,12 +104,10 @@ fn plain_misses(flight: Flight, sky: Sky, says_home: [Bool]) -> List<(Int, Vec)>
 
       if gap > 900.0 or height >= sky.cloud_base - 250.0 { continue }
       alone = lift_among([core], core.center + vec(0.0, 68.0)) - 1.287
+      if alone < 1.5 or says_home[tick / 4] { continue }
       climb = real_climb(sky, core.center, plane, tick)
-      if says_home[tick] or (plane.stage is :towed and (900.0 - height) / 160.0 >= climb) {
-        continue
-      }
-
-      if alone >= 1.5 and climb >= 1.5 { passes.push((gap, tick, core.center)) }
+      is_tug_as_good = plane.stage is :towed and (900.0 - height) / 160.0 >= climb
+      if climb >= 1.5 and not is_tug_as_good { passes.push((gap, tick, core.center)) }
     }
 
     (_, tick, center) = passes.min_by(pass => pass.0) else continue
@@ -131,7 +129,7 @@ test "the misses are just those that the rule names, each where it was closest" 
   // The player tows for 150 seconds, and then glides straight on.
   var said: List<List<Bool>> = List.filled(4, [false])
   while not race.player.is_over() or race.entries.any(entry => not entry.flight.is_over()) {
-    race.advance(Controls { release: race.tick >= 600 })
+    for _ in 0..4 { race.advance(Controls { release: race.tick >= 600 }) }
     said[0].push(says_home(race.player, race.sky, 110))
     for index, entry in race.entries {
       said[index + 1].push(says_home(entry.flight, race.sky, entry.controls.cruise))

@@ -107,18 +107,27 @@ pub fn Flight.advance(edit self, sky: Sky, controls: Controls) {
   }
 
   if @is_over() { return }
-  height_before = @glider.height
-  lift = sky.lift_at(@glider.position, to_meters(height_before), seconds_at(@ticks()))
-  @glider.fly(controls, Air { wind: sky.wind, lift: in_millimeters(lift) })
-  climb = (@glider.height - height_before) * ticks_per_second
+  lift = sky.lift_at(@glider.position, to_meters(@glider.height), seconds_at(@ticks()))
+  air = Air { wind: sky.wind, lift: in_millimeters(lift) }
+  var moved = copy @glider
+  moved.fly(controls, air)
+  @record(moved, controls.cruise)
+}
+
+// Adds a tick, which left the glider like this.
+fn Flight.record(edit self, glider: Glider, cruise: Airspeed) {
+  climb = (glider.height - @glider.height) * ticks_per_second
+  @glider = glider
   @gauge.feel(climb)
-  if @glider.stage is not :towed { @progress.visit(@glider.position) }
-  @track.push(Fix {
-    glider: @glider,
-    climb: to_meters(climb),
-    reached: @progress.reached,
-    cruise: controls.cruise,
-  })
+  if glider.stage is not :towed { @progress.visit(glider.position) }
+  @track.push(Fix { glider, climb: to_meters(climb), reached: @progress.reached, cruise })
+}
+
+// The flight as it stood at an earlier tick.
+pub fn Flight.until(self, tick: Size) -> Flight {
+  var earlier = Flight.new(@progress.course, @track[0].glider.heading)
+  for fix in @track[1..tick + 1] { earlier.record(fix.glider, fix.cruise) }
+  earlier
 }
 
 fn in_millimeters(meters: F64) -> Int {

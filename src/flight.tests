@@ -82,3 +82,12 @@ test "a glider that touches down just inside the finish is home" {
   expect flight.glider.stage is :landed and flight.distance_left() == 0.0
   expect flight.progress.is_finished()
 }
+
+test "a flight can be had as it stood at any tick" (day: u32, banks: List<glider.Bank>, keep: u8) {
+  whole_flight = flown(day, banks)
+  for then in [flown(day, banks.first_items(keep % 8)), Flight.new(Course.new(day), 0.0)] {
+    again = whole_flight.until(then.ticks())
+    expect again.glider == then.glider and again.track == then.track and again.gauge == then.gauge
+    expect again.progress.reached == then.progress.reached
+  }
+}

@@ -1,4 +1,5 @@
 // How quantities are written on the screen.
+import ./advice { Advice }
 import ./geometry { whole }
 import ./glider { ticks_per_second }
 import ./pilot { Rival }
@@ -22,6 +23,18 @@ pub fn outcome(state: Outcome) -> Text {
     :finished(ticks) => "home in {clock(ticks)}"
     :flying(left) => "{kilometers(left)} to go"
     :landed(left) => "down {kilometers(left)} out"
+  }
+}
+
+pub fn best_glide(advice: Advice) -> Text {
+  match advice {
+    :go(glide, saved) => {
+      saving = if saved is some(seconds) { ", saving {minutes(seconds)}" } else { "" }
+      (start, finish) = (clock(glide.start), clock(glide.finish))
+      "Best glide: go at {start} at {glide.cruise} km/h, home in {finish}{saving}."
+    }
+    :little_to_gain => "There was little to gain by going for home at another moment."
+    :no_way_home => "The analysis found no way home by gliding from this flight."
   }
 }
 

@@ -14,6 +14,12 @@ pub type Helm {
   last_circle: Bank = 2,
 }
 
+// Every cruising speed that can be set, slowest first.
+pub fn cruising_speeds() -> List<Airspeed> {
+  count = (fastest_cruise - slowest_cruise) / speed_step + 1
+  List.filled_by(count, step => slowest_cruise + step * speed_step)
+}
+
 pub fn Helm.new() -> Helm { Helm {} }
 
 pub fn Helm.release(edit self) { @has_released = true }
@@ -88,3 +94,5 @@ test "the cruising speed stays between 80 and 160" {
   for _ in 0..9 { helm.change_cruise(-1) }
   expect helm.cruise == 80
 }
+
+expect cruising_speeds() == [80, 90, 100, 110, 120, 130, 140, 150, 160]

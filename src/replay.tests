@@ -13,7 +13,7 @@ fn replay_of(seconds: [Second]) -> Replay {
     climb: F64(index),
   })
 
-  Replay.new(Debrief { release_height: 0.0, climbs: [], misses }, 28)
+  Replay.new(Debrief { release_height: 0.0, climbs: [], misses, advice: :no_way_home }, 28)
 }
 
 test "stepping either way shows every miss once, at its own moment" (seconds: List<Second>) {

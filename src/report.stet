@@ -16,6 +16,7 @@ pub fn draw(edit frame: Frame, title: Str, analysis: Analysis) {
   for index, row in analysis.rows { lines.push(pilot_line(index + 1, row)) }
   lines.push([])
   if gap_in(analysis.rows) is some(gap) { lines.append(gap_lines(gap, frame.columns - 1)) }
+  lines.push([run(format.best_glide(analysis.advice), white)])
   lines.push([])
   lines.append(climb_lines(analysis, frame.rows - lines.size))
   panel.put_rows(edit frame, lines)
