@@ -99,7 +99,7 @@ pub fn draw_scope(edit frame: Frame, race: Race, replay: Replay) {
   picture.draw(edit frame)
 }
 
-// Height against time for the whole flight, with a mark over each miss.
+// Height against time for the whole flight, with a mark over each miss and under the advised glide.
 pub fn draw_barogram(edit frame: Frame, race: Race, replay: Replay) {
   // This span makes each pixel one unit wide.
   var picture = Picture.new(frame, origin, F64(max(min(frame.columns, frame.rows * 2), 1)))
@@ -116,6 +116,10 @@ pub fn draw_barogram(edit frame: Frame, race: Race, replay: Replay) {
 
   for miss in replay.debrief.misses {
     picture.label(vec(left + F64(miss.tick) * per_tick, top), "▾", miss_color)
+  }
+
+  if replay.advised_glide() is some(glide) {
+    picture.label(vec(left + F64(glide.start) * per_tick, -top), "◆", palette.range_color)
   }
 
   picture.draw(edit frame)
@@ -137,6 +141,10 @@ pub fn readings(race: Race, replay: Replay) -> List<List<Run>> {
 }
 
 pub fn commentary(replay: Replay) -> List<Run> {
+  if replay.is_at_advised_glide() {
+    return [run(format.best_glide(replay.debrief.advice), palette.range_color, true)]
+  }
+
   miss = replay.current_miss() else return [
     run("The air at your height: warm colors rise and blue sinks. ", white),
     run("▾ marks a miss.", gray),

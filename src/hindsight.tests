@@ -2,6 +2,7 @@
 import ./app { App }
 import ./glider { Glider }
 import ./pilot { Rival }
+import ./play
 import ./screens { Cell, Pixel, pixels_of, screen_of, text_of }
 
 data Note { player: Glider, gauge: F64, rivals: List<Glider> }
@@ -198,4 +199,25 @@ test "the barogram is highest where the flight was" {
   expect screen[0][peak * 80 / notes.size].char is '⠁'..='⣿' | '▾'
   expect screen[3][peak * 80 / notes.size].char is not '⠁'..='⣿'
   expect screen[3][0].char is '⠁'..='⣿' and screen[3][79].char is '⠁'..='⣿'
+}
+
+test "the height chart marks the advised moment, and g goes there" {
+  var game = play.second_on_day_109()
+  game.press("\r")
+  expect game.shows("g best glide")
+
+  // 9:30 is 49% of the way to 19:27.
+  expect screen_of(game.app)[3].find_where(cell => cell.char == '◆') == 39
+  game.press("g")
+  game.wait(2)
+  expect game.shows("Time 9:30 of 19:27") and game.shows("paused")
+  expect game.shows("go at 9:30 at 110 km/h")
+}
+
+test "with little to gain, nothing is marked and g does nothing" {
+  var game = play.well_judged_on_day_72()
+  game.press("\r{play.right}")
+  before = game.screen()
+  game.press("g")
+  expect game.screen() == before and not before.contains("◆")
 }

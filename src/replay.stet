@@ -1,4 +1,5 @@
 // Where the player is in the replay of a flight.
+import ./advice { FinalGlide }
 import ./debrief { Debrief, Miss }
 import ./glider
 
@@ -44,4 +45,13 @@ pub fn Replay.current_miss(self) -> Miss? {
   if @chosen is some(index) { return @debrief.misses[index] }
   miss = try @debrief.misses.min_by(miss => (miss.tick - @tick).abs())
   if (miss.tick - @tick).abs() <= 20 * glider.ticks_per_second { miss } else { none }
+}
+
+pub fn Replay.advised_glide(self) -> FinalGlide? {
+  if @debrief.advice is :go(glide, _) { glide } else { none }
+}
+
+// A miss that was stepped to comes first, if it shares that moment.
+pub fn Replay.is_at_advised_glide(self) -> Bool {
+  @chosen is none and @advised_glide()?.start == @tick
 }

@@ -177,7 +177,7 @@ fn replay_screen(app: App, replay: Replay) {
 
   rows([
     hindsight.commentary(replay),
-    key_list([("a", "analysis")]),
+    hindsight_keys(replay),
     key_list([
       ("←→", "seek"),
       ("↑↓", "misses"),
@@ -188,6 +188,12 @@ fn replay_screen(app: App, replay: Replay) {
       ("q", "quit"),
     ]),
   ])
+}
+
+fn hindsight_keys(replay: Replay) -> List<Run> {
+  var keys = key_list([("a", "analysis")])
+  if replay.advised_glide() is not none { keys.append(key_list([("g", "best glide ◆")])) }
+  keys
 }
 
 fn analysis_screen(app: App, analysis: Analysis) {
@@ -258,6 +264,10 @@ fn replay_keys(edit app: App) {
   if ui.is_pressed(:down) {
     replay.to_next_miss()
     app.is_paused = true
+  }
+
+  if replay.advised_glide() is some(glide) and ui.is_pressed(:char('g')) {
+    app.show_moment(glide.start)
   }
 }
 
