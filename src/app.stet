@@ -2,7 +2,7 @@
 import ./analysis { Analysis }
 import ./debrief { Debrief }
 import ./helm { Helm }
-import ./race { Race }
+import ./race { Placing, Race }
 import ./replay { Replay }
 
 // How fast the race runs. A tick is a quarter of a second.
@@ -23,6 +23,8 @@ pub table Zoom | title: Str {
 pub data App {
   race: Race,
   helm: Helm = Helm.new(),
+  helms: List<Helm> = [],        // the one that flew each of the player's ticks so far
+  real_result: Placing? = none,  // while this flight is only practice
   pace: Pace = :usual,
   zoom: Zoom = :near,
   is_paused: Bool = false,
@@ -67,13 +69,40 @@ pub fn App.beat(edit self) {
     @race.player.is_over() and every entry in @race.entries { entry.flight.is_over() }
   }
 
-  if edit @replay is some(replay) { return replay.seek(@pace.ticks) }
+  if edit @replay is some(replay) { return replay.play(@pace.ticks) }
   for _ in 0..@pace.ticks {
-    point = @race.player.progress.next_point() else panic("the flight would be over")
-    @race.advance(@helm.controls(point))
+    fly_tick(edit @race, @helm)
+    @helms.push(@helm)
     if @race.player.is_over() { return @end_flight() }
   }
 }
+
+fn fly_tick(edit race: Race, helm: Helm) {
+  point = race.player.progress.next_point() else panic("the flight would be over")
+  race.advance(helm.controls(point))
+}
+
+// Hands the player the controls at the replay's moment, as practice, or says why it can't.
+pub fn App.take_over(edit self) {
+  edit replay = @replay else panic("the flight isn't over")
+  tick = replay.tick
+  if tick == replay.end { return replay.refuse(:flight_over) }
+  if @race.player.track[tick].glider.stage is :towed { return replay.refuse(:on_tow) }
+  if @real_result is none { @real_result = @race.placing() }
+
+  // Flying it again from takeoff brings back everything, even what the rivals had in mind.
+  @helms.truncate(tick)
+  @race = Race.new(@race.day)
+  for helm in @helms { fly_tick(edit @race, helm) }
+
+  // This is the helm as the clock reached that moment, before any key that was pressed then.
+  @helm = @helms[tick - 1]
+  @replay = none
+  @pace = :usual
+  @is_paused = true
+}
+
+pub fn App.is_practice(self) -> Bool { @real_result is not none }
 
 fn App.end_flight(edit self) {
   @race.run_out()

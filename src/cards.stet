@@ -7,7 +7,7 @@ import ./geometry { whole }
 import ./palette { climb_color, course_color, gray, range_color, white }
 import ./panel { run }
 import ./picture { rgb }
-import ./race { Race, Standing }
+import ./race { Placing, Race }
 
 pub const width = 74
 
@@ -50,9 +50,15 @@ fn key_line(keys: Str, action: Str) -> List<Run> {
   [run(keys.pad_end(9), range_color), run(action)]
 }
 
-pub fn results(race: Race, debrief: Debrief) -> List<List<Run>> {
-  standings = race.standings()
-  [[run(verdict(standings), white, true)], []] + panel.standing_rows(standings) + [
+// After practice, `real_result` is that of the race itself.
+pub fn results(race: Race, debrief: Debrief, real_result: Placing?) -> List<List<Run>> {
+  heading = if real_result is some(real) {
+    practice_heading(real)
+  } else {
+    [[run(verdict(race.placing()), white, true)]]
+  }
+
+  heading + [[]] + panel.standing_rows(race.standings()) + [
     [],
     [run("You let go at {whole(debrief.release_height)} m, and {circling(debrief)}.")],
     [run(misses(debrief), white)],
@@ -60,11 +66,17 @@ pub fn results(race: Race, debrief: Debrief) -> List<List<Run>> {
   ]
 }
 
-fn verdict(standings: [Standing]) -> Text {
-  place = standings.find_where(standing => standing.rival is none)
-    else panic("the player is always listed")
-  if standings[place].outcome is not :finished(_) { return "You landed before the finish." }
-  ["You won the day!", "You came second.", "You came third.", "You made it home."][place]
+fn verdict(placing: Placing) -> Text {
+  if placing.outcome is not :finished(_) { return "You landed before the finish." }
+  ["You won the day!", "You came second.", "You came third.", "You made it home."][placing.place]
+}
+
+fn practice_heading(real: Placing) -> List<List<Run>> {
+  place = ["first", "second", "third", "fourth"][real.place]
+  [
+    [run("That was practice, and doesn't count.", white, true)],
+    [run("Your real result: {place}, {format.outcome(real.outcome)}.", white)],
+  ]
 }
 
 fn circling(debrief: Debrief) -> Text {

@@ -14,7 +14,7 @@ import ./palette { black, climb_color, gray, white }
 import ./panel { run }
 import ./picture { Picture, Rgb, rgb }
 import ./race { Race }
-import ./replay { Replay }
+import ./replay { Refusal, Replay }
 import ./sky { Sky, lift_among }
 
 const miss_color = rgb(255, 215, 90)
@@ -164,4 +164,13 @@ pub fn commentary(replay: Replay) -> List<Run> {
       true,
     ),
   ]
+}
+
+pub fn why_not(refusal: Refusal) -> Text {
+  reason = match refusal.reason {
+    :on_tow => "still on tow"
+    :flight_over => "flight is over"
+  }
+
+  "Can't at {format.clock(refusal.tick)}: {reason}."
 }

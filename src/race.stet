@@ -24,6 +24,9 @@ pub type Outcome = finished(ticks: Size) | flying(distance_left: F64) | landed(d
 // The player's has no rival.
 pub data Standing { rival: Rival?, outcome: Outcome }
 
+// How the player did. The winner's place is 0.
+pub data Placing { place: Size, outcome: Outcome }
+
 // A rival that the player can see.
 pub data Sighting { rival: Rival, position: Vec }
 
@@ -136,6 +139,12 @@ pub fn Race.standings(self) -> List<Standing> {
     :finished(ticks) => (0, F64(ticks))
     :flying(left) | :landed(left) => (1, left)
   })
+}
+
+pub fn Race.placing(self) -> Placing {
+  place = @standings().find_where(standing => standing.rival is none)
+    else panic("the player is always listed")
+  Placing { place, outcome: outcome_of(@player) }
 }
 
 // The player's flight, if there's no rival.

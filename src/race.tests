@@ -239,6 +239,6 @@ test "the player wins a dead heat, and the results give the right place" {
   tied = race.entries.first_where(entry => entry.rival == rival) else panic("three rivals finish")
   heat = Race { ..race, player: tied.flight }
   expect heat.standings()[place].rival is none and heat.standings()[place + 1].rival == rival
-  words = cards.results(heat, debrief.Debrief.of(heat.player, heat.sky))
+  words = cards.results(heat, debrief.Debrief.of(heat.player, heat.sky), none)
   expect words[0][0].text == ["You won the day!", "You came second.", "You came third."][place]
 }

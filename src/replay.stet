@@ -3,22 +3,37 @@ import ./advice { FinalGlide }
 import ./debrief { Debrief, Miss }
 import ./glider
 
+// Why the player can't take over at a moment.
+pub type Hindrance = on_tow | flight_over
+
+pub data Refusal { tick: Size, reason: Hindrance }
+
 pub type Replay {
   pub readonly debrief: Debrief,
   pub readonly end: Size,
   pub readonly tick: Size = 0,
   // The miss that was stepped to, until the replay moves on. Two misses can share a tick.
   chosen: Size? = none,
+  // This stays while the replay plays on, so that there's time to read it.
+  pub readonly refusal: Refusal? = none,
 }
   claim @tick <= @end
 
 pub fn Replay.new(take debrief: Debrief, end: Size) -> Replay { Replay { debrief, end } }
 
 // Moves forward or back, and stops at either end.
-pub fn Replay.seek(edit self, ticks: Int) {
+pub fn Replay.play(edit self, ticks: Int) {
   @tick = (@tick + ticks).clamp(0, @end)
   @chosen = none
 }
+
+// The same, when it's the player who moves it.
+pub fn Replay.seek(edit self, ticks: Int) {
+  @play(ticks)
+  @refusal = none
+}
+
+pub fn Replay.refuse(edit self, reason: Hindrance) { @refusal = Refusal { tick: @tick, reason } }
 
 pub fn Replay.to_next_miss(edit self) {
   index = @miss_index()

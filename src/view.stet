@@ -22,7 +22,7 @@ import ./sky
 pub fn show(edit app: App) {
   claim before helm.Helm.release(_) { last ui.is_pressed(key) returned true and key == :char(' ') }
   claim never uses Replay.new except [App.beat]
-  claim never uses race.Race.advance except [App.beat]
+  claim never uses race.Race.advance except [App.beat, App.take_over]
 
   if ui.is_pressed(:char('q')) { ui.quit() }
   if app.analysis is not none {
@@ -51,7 +51,7 @@ pub fn show(edit app: App) {
 fn card(app: App) {
   (words, next) = if app.replay is some(replay) {
     (
-      cards.results(app.race, replay.debrief),
+      cards.results(app.race, replay.debrief, app.real_result),
       key_list([("Enter", "see the air you missed"), ("a", "analysis")]),
     )
   } else {
@@ -103,7 +103,8 @@ fn cockpit(app: App) {
   senses = app.race.player_senses(map.trail_ticks)
   rivals = app.race.rivals_in_sight()
   ui.canvas(height: :fixed(1), (edit frame) => {
-    title = " Day {app.race.day}  {format.clock(app.race.player.ticks()).pad_start(5)}  "
+    day = if app.is_practice() { "Practice  Day" } else { "Day" }
+    title = " {day} {app.race.day}  {format.clock(app.race.player.ticks()).pad_start(5)}  "
     state = pace_text(app).pad_start(7) + " "
     bar = panel.course_bar(
       senses,
@@ -166,6 +167,7 @@ fn replay_screen(app: App, replay: Replay) {
   beside_map(
     (edit frame) => hindsight.draw_map(edit frame, app.race, replay, app.zoom),
     () => {
+      if app.is_practice() { rows([[run("Practice", white, true)]]) }
       rows(
         [[run("Replay of day {app.race.day}  {pace_text(app)}", white, true)]]
           + hindsight.readings(app.race, replay)
@@ -191,13 +193,15 @@ fn replay_screen(app: App, replay: Replay) {
 }
 
 fn hindsight_keys(replay: Replay) -> List<Run> {
-  var keys = key_list([("a", "analysis")])
+  var keys = key_list([("a", "analysis"), ("f", "fly from here")])
   if replay.advised_glide() is not none { keys.append(key_list([("g", "best glide ◆")])) }
+  if replay.refusal is some(refusal) { keys.push(run(hindsight.why_not(refusal), white, true)) }
   keys
 }
 
 fn analysis_screen(app: App, analysis: Analysis) {
-  ui.canvas((edit frame) => report.draw(edit frame, "Analysis of day {app.race.day}", analysis))
+  title = "Analysis of {if app.is_practice() { "practice on " } else { "" }}day {app.race.day}"
+  ui.canvas((edit frame) => report.draw(edit frame, title, analysis))
   leaving = key_list([("Esc", "back"), ("q", "quit")])
   if analysis.climbs.is_empty() { return rows([leaving]) }
   rows([key_list([("↑↓", "choose a climb"), ("Enter", "see it in the replay")]) + leaving])
@@ -251,6 +255,7 @@ fn flying_keys(edit app: App) {
 }
 
 fn replay_keys(edit app: App) {
+  if ui.is_pressed(:char('f')) { app.take_over() }
   if ui.is_pressed(:char(' ')) { app.is_paused = not app.is_paused }
   edit replay = app.replay else return
   half_minute = 30 * glider.ticks_per_second
