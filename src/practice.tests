@@ -1,5 +1,7 @@
 // Taking over from the replay, by the keys that a player would press.
-import ./play { Game, escape, right }
+import ./app { App }
+import ./play { Game, down, escape, left, right, up }
+import ./screens { screen_of }
 
 test "the advised glide gets home when it was said to, and is only practice" {
   set_time_limit(120s)
@@ -68,4 +70,116 @@ test "off tow, f hands over a glider that's flying free, and hides the air again
   game.press("p")
   game.fly_out([])
   expect game.shows("Your real result: fourth, down 10.9 km out.")
+}
+
+fn Game.take_over_at(edit self, tick: Int) {
+  @app.show_moment(tick)
+  @press("fp")
+}
+
+test "a real win is given as first, and practice still doesn't say that it won" {
+  var game = play.flown(109, [("4:00", " "), ("6:32", " "), ("9:30", "\r")])
+  expect game.shows("You won the day!")
+  game.take_over_at(play.tick_at("18:00"))
+  game.fly_out([])
+  expect game.shows("Your real result: first, home in 18:22.") and not game.shows("won")
+}
+
+// Keys, and the tick at which they're pressed.
+type Stroke = (Int, Text)
+
+// Presses those keys whose ticks haven't passed, and flies on to `end` or to the results.
+fn Game.follow(edit self, strokes: [Stroke], end: Int = Int.max_value()) {
+  var next = strokes.count(stroke => stroke.0 < @app.race.tick)
+  while @app.replay is none and @app.race.tick < end {
+    while strokes.get(next) is some((tick, keys)) and tick == @app.race.tick {
+      @press(keys)
+      next += 1
+    }
+
+    @app.beat()
+  }
+}
+
+fn check_same_flights(first: App, second: App) {
+  expect first.race.player.track == second.race.player.track and first.helms == second.helms
+  for index, entry in first.race.entries {
+    other = second.race.entries[index]
+    expect entry.flight.track == other.flight.track and entry.pilot == other.pilot
+  }
+}
+
+// Takes over at a tick, and checks that all is as it was then, and goes on as it did.
+fn check_flown_again(day: Int, strokes: [Stroke], tick: Int) {
+  var game = play.start(day)
+  game.follow(strokes, tick)
+  if game.app.replay is not none { return }
+  then = copy game.app
+  game.follow(strokes)
+  finished = copy game.app
+  game.take_over_at(tick)
+  check_same_flights(then, game.app)
+  expect game.app.helm == then.helm
+
+  // Only the top row differs, where it says that this is practice.
+  expect screen_of(game.app)[1..] == screen_of(then)[1..]
+  game.follow(strokes)
+  check_same_flights(finished, game.app)
+  expect game.app.real_result == finished.race.placing()
+}
+
+test "a key at the very moment of taking over is pressed again, and Space recalls the old bank" {
+  set_time_limit(120s)
+  strokes: List<Stroke> = [
+    (600, " "),
+    (601, "{left}{left}{left}\r{up}"),
+    (700, " "),
+    (800, " {down}"),
+  ]
+
+  check_flown_again(7, strokes, each(601, 650, 700, 701, 800))
+}
+
+type Key = Int where 0 <= it < 6
+
+test "the same keys from any moment fly everyone as before" (
+  day: u32,
+  presses: List<(u8, Key)>,
+  moment: u8,
+) {
+  set_time_limit(120s)
+  keys = [" ", "\r", left, right, up, down]
+  var strokes: List<Stroke> = [(400, " ")]
+  for (wait, key) in presses.first_items(12) {
+    strokes.push((strokes[strokes.size - 1].0 + wait % 40, keys[key]))
+  }
+
+  check_flown_again(day, strokes, 401 + moment)
+}
+
+// Follows the advice on the screen, if there's any, and says whether there was.
+fn Game.check_advice(edit self) -> Bool {
+  advised = @screen().cut_text("Best glide: ").1 else return false
+  ["go", "at", _, "at", speed, "km/h,", "home", "in", time, ..] =
+    advised.words().list() else panic("the advice isn't worded as expected")
+  promised = @app.replay?.advised_glide()?.finish
+  cruise = speed.to_int() else panic("{speed} isn't a speed")
+  @press("\rgf{down.repeat(8)}{up.repeat((cruise - 80) / 10)}\rp")
+  @fly_out([])
+  expect @shows("You home in {time.trim_chars(ascii_set(",."))}")
+    and @app.race.player.ticks() == promised
+  true
+}
+
+test "following the advice gets home in exactly the time that was given, round after round" {
+  set_time_limit(120s)
+  var game = match each(0..3) {
+    0 => play.short_on_day_48()
+    1 => play.flown(109, [("4:00", " "), ("6:32", " {down}")])  // This circles until it lands.
+    else => play.flown(48, [("4:00", " "), ("9:01", " "), ("15:00", "{down.repeat(3)}\r")])
+  }
+
+  expect game.check_advice()
+  while game.check_advice() {}
+  expect game.shows("little to gain")
 }

@@ -251,6 +251,28 @@ test "no keys or screen size can break the game" (day: u32, height: u8, steps: L
   expect game.screen() succeeds
 }
 
+type LaterKey = Int where 0 <= it < 14
+
+test "no keys after a flight can break the game, or change its real result" (
+  steps: List<(LaterKey, u8)>,
+) {
+  set_time_limit(120s)
+  keys = [" ", "\r", left, play.right, up, down, "p", "?", "4", "a", "f", "f", "g", play.escape]
+  var game = landed(7)
+  real = game.app.race.placing()
+  track = copy game.app.race.player.track
+  game.app.show_moment(700)
+  for (index, ticks) in steps.first_items(12) {
+    game.press(keys[index])
+    game.skip(Int(ticks) * 2)
+    if game.app.is_practice() {
+      expect game.app.real_result == real and game.screen().contains("ractice")
+    } else {
+      expect game.app.race.player.track == track
+    }
+  }
+}
+
 test "every screen can be drawn at any size" {
   var game = landed(7)
   for size in [(0, 0), (1, 1), (29, 3), (5, 40), (40, 12), (200, 50)] {
