@@ -23,6 +23,11 @@ fn split_clock(ticks: Int, tow_ticks: Int, climbing_ticks: Int) -> Times {
 pub data Row { standing: Standing, release_height: F64, times: Times, climbs: List<Climb> }
 
 fn Row.of(standing: Standing, flight: Flight) -> Row {
+  // The three times add up to the pilot's clock, and each is within a second of the truth.
+  claim result.times.total() == flight.ticks() / 4
+  claim (result.times.tow * 4 - flight.tow_ticks()).abs() < 4
+  claim result.times.climbing == total_ticks(result.climbs) / 4
+
   climbs = find_climbs(flight)
   Row {
     standing,
@@ -69,6 +74,9 @@ pub fn gap_in(rows: [Row]) -> Gap? {
 }
 
 fn Times.minus(self, other: Times) -> Times {
+  // The parts of a gap add up to the gap between the clocks.
+  claim result.total() == @total() - other.total()
+
   Times {
     tow: @tow - other.tow,
     climbing: @climbing - other.climbing,

@@ -34,7 +34,24 @@ pub data App {
   analysis: Analysis? = none,  // while it's open, over the results or the replay
 }
 
-pub fn App.new(day: Int) -> App { App { race: Race.new(day) } }
+// For claims, which can't call a method that edits.
+fn after_tick(take race: Race, helm: Helm) -> Race {
+  point = race.player.progress.next_point() else panic("the flight would be over")
+  race.advance(helm.controls(point))
+  race
+}
+
+// A day's race, with the rivals and all, once each of these helms has flown the player for a tick.
+spec fn flown_by(day: Int, helms: [Helm]) -> Race {
+  last = helms.last() else return Race.new(day)
+  after_tick(flown_by(day, helms[..helms.size - 1]), last)
+}
+
+pub fn App.new(day: Int) -> App {
+  claim identical(result.race, flown_by(day, result.helms)) and result.real_result is none
+
+  App { race: Race.new(day) }
+}
 
 pub fn App.next_zoom(edit self) { @zoom = Zoom.all[(Int(@zoom) + 1) % Zoom.all.size] }
 
@@ -69,8 +86,30 @@ pub fn App.beat(edit self) {
     @race.player.is_over() and every entry in @race.entries { entry.flight.is_over() }
   }
 
+  // The race depends on nothing but its day and the helms, whose record only gains the one that's
+  // set.
+  spec day = old @race.day
+  claim @race.day == day and identical(@helms[..old @helms.size], old @helms)
+  claim every helm in @helms[old @helms.size..] { identical(helm, @helm) }
+  claim if @replay is none and identical(old @race, flown_by(day, old @helms)) {
+    identical(@race, flown_by(day, @helms))
+  }
+
+  // Practice stays practice, whatever its ending.
+  claim identical(@real_result, old @real_result)
+
   if edit @replay is some(replay) { return replay.play(@pace.ticks) }
-  for _ in 0..@pace.ticks {
+  for done in 0..@pace.ticks {
+    invariant @race.day == day
+    invariant if identical(old @race, flown_by(day, old @helms)) {
+      identical(@race, flown_by(day, @helms))
+    }
+
+    invariant if done == 0 { identical(@race, old @race) }
+    invariant if done > 0 and not (old @race).player.is_over() and @helm.has_released {
+      @race.player.glider.stage is not :towed
+    }
+
     fly_tick(edit @race, @helm)
     @helms.push(@helm)
     if @race.player.is_over() { return @end_flight() }
@@ -84,6 +123,27 @@ fn fly_tick(edit race: Race, helm: Helm) {
 
 // Hands the player the controls at the replay's moment, as practice, or says why it can't.
 pub fn App.take_over(edit self) {
+  // It's refused just on tow and at the end, and then nothing starts.
+  claim if old @replay is some(replay) {
+    (@replay is none)
+      == (replay.tick < replay.end
+        and (old @race).player.track[replay.tick].glider.stage is not :towed)
+  }
+
+  claim if @replay is not none { identical(self, App { ..old self, replay: @replay }) }
+
+  // Otherwise the whole race is as the helms up to that moment left it.
+  claim if @replay is none and old @replay is some(replay) {
+    identical(@helms, (old @helms)[..replay.tick])
+      and identical(@helm, @helms[replay.tick - 1])
+      and identical(@race, flown_by(old @race.day, @helms))
+  }
+
+  // It's then practice, and the real result is that of the last race that wasn't.
+  claim if @replay is none {
+    identical(@real_result, some(old @real_result else (old @race).placing()))
+  }
+
   edit replay = @replay else panic("the flight isn't over")
   tick = replay.tick
   if tick == replay.end { return replay.refuse(:flight_over) }
@@ -93,7 +153,11 @@ pub fn App.take_over(edit self) {
   // Flying it again from takeoff brings back everything, even what the rivals had in mind.
   @helms.truncate(tick)
   @race = Race.new(@race.day)
-  for helm in @helms { fly_tick(edit @race, helm) }
+  for index, helm in @helms {
+    invariant identical(@race, flown_by(old @race.day, @helms[..index]))
+
+    fly_tick(edit @race, helm)
+  }
 
   // This is the helm as the clock reached that moment, before any key that was pressed then.
   @helm = @helms[tick - 1]

@@ -24,6 +24,12 @@ pub fn show(edit app: App) {
   claim never uses Replay.new except [App.beat]
   claim never uses race.Race.advance except [App.beat, App.take_over]
 
+  // No key changes a real result, and practice ends only with a new race.
+  claim if old app.real_result is not none {
+    identical(app.real_result, old app.real_result)
+      or (app.real_result is none and app.race.tick == 0)
+  }
+
   if ui.is_pressed(:char('q')) { ui.quit() }
   if app.analysis is not none {
     analysis_keys(edit app)
@@ -49,6 +55,9 @@ pub fn show(edit app: App) {
 }
 
 fn card(app: App) {
+  // Practice is never given a real race's verdict.
+  claim if app.is_practice() { cards.verdict never called }
+
   (words, next) = if app.replay is some(replay) {
     (
       cards.results(app.race, replay.debrief, app.real_result),
