@@ -49,6 +49,8 @@ pub fn Race.advance(edit self, controls: Controls) {
     @player.glider.stage is :towed
   }
 
+  claim if controls.release and not (old @player).is_over() { @player.glider.stage is not :towed }
+
   // Everyone's flight moves on by the same rule in the same sky, and only by their own controls.
   claim identical(@sky, old @sky) and @entries.size == old @entries.size
   claim identical(@player, advanced(old @player, @sky, controls))
