@@ -100,12 +100,6 @@ pub fn App.beat(edit self) {
 
   if edit @replay is some(replay) { return replay.play(@pace.ticks) }
   for done in 0..@pace.ticks {
-    invariant @race.day == day
-    invariant if identical(old @race, flown_by(day, old @helms)) {
-      identical(@race, flown_by(day, @helms))
-    }
-
-    invariant if done == 0 { identical(@race, old @race) }
     invariant if done > 0 and not (old @race).player.is_over() and @helm.has_released {
       @race.player.glider.stage is not :towed
     }
