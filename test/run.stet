@@ -33,8 +33,16 @@ fn main() {
   wait_for(terminal, edit screen, "Climb  +5.")
   terminal.add(" ".bytes)
   wait_for(terminal, edit screen, "You landed")
+  terminal.add("a".bytes)
+  wait_for(terminal, edit screen, "You made no climbs.")
+  terminal.add("\x1b".bytes)
+  wait_for(terminal, edit screen, "You landed")
   terminal.add("\r".bytes)
   wait_for(terminal, edit screen, "Replay of day 7")
+
+  // Pause, go back to takeoff, and try to take over there.
+  terminal.add(" \x1b[D\x1b[Df".bytes)
+  wait_for(terminal, edit screen, "still on tow")
   terminal.add("q".bytes)
 
   // Read to the end, since it can't end while the terminal's buffer is full.
