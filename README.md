@@ -3,7 +3,8 @@
 A glider race in the terminal. A tug takes you up, and you choose when to let go. From then on you
 can only climb by circling in invisible thermals, with a gauge that's always a little late. Round
 three turning points and get home before three rivals do, then watch a replay that shows the air
-you missed. A race takes about five minutes.
+you missed. An analysis says where the time went, and you can fly it again from any moment. A race
+takes about five minutes.
 
     stet build     # writes tmp/main
     tmp/main       # a random day
@@ -19,6 +20,9 @@ It needs a UTF-8 terminal with 256 colors or more, and at least 80 by 24. A larg
 | ↑ ↓ | cruising speed | previous or next missed thermal |
 | z | zoom: near, course, gliding range, close | the same |
 | 1 to 4, p | pace of time, pause | the same |
+| a | | the analysis, which the results open too |
+| g | | go to the start of the best glide, if one is advised |
+| f | | fly on from this moment, as practice |
 | ? or Esc | the briefing, where r restarts and n is the next day | the results, with the same keys |
 | q | quit | quit |
 
@@ -31,6 +35,17 @@ It needs a UTF-8 terminal with 256 colors or more, and at least 80 by 24. A larg
 - **Go.** Leave a weak climb if you're high enough to reach a better one. The bar along the top
   shows in blue how much of the course you can glide. Once that reaches H, more height is only
   worth what you can turn into speed.
+
+## After the race
+- **The analysis** splits each pilot's time into tow, climbing and gliding, and so the gap between
+  you and the fastest rival. It lists your climbs: ↑ and ↓ choose one, Enter shows it in the replay,
+  and Esc goes back.
+- **The best glide** says when you should have gone for home, and how fast. It's found by gliding
+  on through the day's real air, from every ten seconds of your flight while home was in range. A ◆
+  marks it on the replay's height chart.
+- **Practice.** In the replay, f hands you the controls, paused, at any moment between the tow and
+  the end. To try the advice, press g and f, set the speed, and press Enter and p. Your real result
+  stands, and r or n starts a real race again.
 
 ## What's proved
 Each proof covers the calls that return, so none rules out a panic.
@@ -58,8 +73,21 @@ Each proof covers the calls that return, so none rules out a panic.
 - **The replay.** A flight's record gains each tick's real glider and climb, and its past never
   changes. The lift that the replay paints is worked out from the race's own sky, at the replay's
   moment and the height flown then. Its colors and places on the screen are only tested.
+- **Taking over** is refused just on tow and at the flight's end. Otherwise it brings back the whole
+  race, rivals and air included, as your controls up to that moment had left it. From there, as
+  from takeoff, each tick depends only on the day and on how your controls have been set. That the
+  same keys set them the same way is only tested.
+- **The real result** is noted when you first take over. No key and no ending changes it after
+  that, short of going back to takeoff, and the results of practice never use a real race's
+  verdict. Working out the place, and the words on the screens, are only tested.
+- **The analysis's sums.** Each pilot's three times add up to that pilot's clock, and the parts of
+  a gap add up to the difference between the two clocks. Finding the climbs, choosing the rival and
+  drawing it all are only tested.
 
 ## What's only tested
+- **The best glide.** It's compared with every glide that a player could have tried from the Glide
+  line, on two flights. Other tests read the advice off the screen, follow it by the keys, and get
+  home on the very tick.
 - **The gliding range.** The tests fly the real glider to within 20 m of places on its edge and all
   over its inside, from any height, in many winds and from many attitudes, including fast turns the
   wrong way. Places inside are flown to with the player's banks alone, too. Other tests read the
