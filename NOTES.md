@@ -1,7 +1,13 @@
 # Notes
 
 ## Open questions
-None.
+- Should This count right up to the moment? The ticket asks for the height gained "so far", but to
+  the meter that would give away the air before the gauge does, against rule 3. So its figures are
+  as late as the gauge, by 2½ seconds.
+- Should leveling out for exactly ten seconds end a climb? The ticket says that it doesn't, but also
+  that a climb is what the analysis lists, and that the analysis doesn't change. There it does: on
+  day 109, Space at 8:00 and 8:09 is one climb, and at 8:00 and 8:10 is two. The panel agrees with
+  the analysis. A quarter second more would mend both together.
 
 ## Rules that must always hold
 1. Only I decide when to drop my towline, and I never get it back.
@@ -18,6 +24,8 @@ None.
 9. If I take over anywhere, and press the same keys at the same moments as before, everyone flies
    exactly as before.
 10. Practice never changes my real result, or passes for it.
+11. Once a climb is over, the panel's figures for it agree with the analysis, apart from a meter of
+    rounding.
 
 ## Other rules
 - Everyone takes off together, and the clock runs from takeoff, so time on tow counts.
@@ -50,12 +58,21 @@ None.
   circled in for less than 30 seconds. A moment doesn't count toward a miss if the Glide line said
   home at the speed then set, or if the player was on tow and the tug's own rate of climb was as
   good as the thermal's. Circling at such a moment still counts as using the thermal.
-- In the results, the replay and the analysis, circling is any turn off tow that goes all the way
-  round, however gently, and it includes up to 10 seconds at a time of leveling out. Rivals have no
-  such hindsight, and take any glider in more than a gentle bank to be circling.
+- In the panel, the results, the replay and the analysis, circling is any turn off tow that goes all
+  the way round, however gently, and it includes under 10 seconds at a time of leveling out. Rivals
+  have no such hindsight, and take any glider in more than a gentle bank to be circling.
 - When the player's flight ends, the rivals' are flown out at once, so the results are final.
 - In the analysis, a climb is one spell of circling, even one that lost height, and all other time
   off tow is gliding. The average rate is all the height gained over all the time spent climbing.
+- The panel's This line has the climb that the player is in, once its turn has gone all the way
+  round, counted from where that turn began. Last has the latest climb that's over. Each gives the
+  gain to the meter and the average rate to a tenth, in the gauge's colors, or else a dash.
+- This's figures are as late as the gauge. They wait while the wings are level, and take in that
+  stretch only if the circling goes on.
+- A climb is over, and moves to Last, after more than 10 seconds of straight flight, or when the
+  flight ends.
+- A loss has a minus, but a figure that rounds to nothing has a plus, as it does in the analysis.
+- Both lines are as they were at the moment of taking over, and have a dash after r or n.
 - A pilot's three times, as shown, add up to that pilot's clock, so each may be rounded either way.
   If the player and a rival got home, the gap to the fastest rival is split by those shown times.
 - The best glide is sought from each moment off tow when the clock reached a multiple of ten seconds
