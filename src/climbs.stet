@@ -1,6 +1,7 @@
 // The climbs of a flight. A climb is one spell of circling, whether or not it gained any height.
 import math { tau }
 import ./flight { Fix, Flight, seconds_at }
+import ./gauge { lag_ticks }
 import ./geometry { turn_between }
 import ./glider { ticks_per_second, to_meters }
 
@@ -9,6 +10,15 @@ const longest_leveling = 10 * ticks_per_second
 
 // It covers the ticks from `first` to `last`, and its heights are in meters.
 pub data Climb { first: Size, last: Size, height_in: F64, height_out: F64 }
+
+fn Climb.of(flight: Flight, first: Size, last: Size) -> Climb {
+  Climb {
+    first,
+    last,
+    height_in: to_meters(flight.track[first - 1].glider.height),
+    height_out: to_meters(flight.track[last].glider.height),
+  }
+}
 
 pub fn Climb.ticks(self) -> Int { @last + 1 - @first }
 
@@ -31,21 +41,35 @@ pub fn average_rate(climbs: [Climb]) -> F64? {
 
 // The turns off tow that went all the way round, in order.
 pub fn find_climbs(flight: Flight) -> List<Climb> {
-  find_turns(flight.track)
+  find_turns(flight)
     .filter(((first, last)) => goes_round(flight.track[first..=last]))
-    .map(((first, last)) => Climb {
-      first,
-      last,
-      height_in: to_meters(flight.track[first - 1].glider.height),
-      height_out: to_meters(flight.track[last].glider.height),
-    })
+    .map(((first, last)) => Climb.of(flight, first, last))
 }
 
-// The first and last tick of each spell of banking off tow.
-fn find_turns(track: [Fix]) -> List<(Size, Size)> {
+// What the pilot may know of the climb that's going on, and of the latest one that's over.
+pub data RecentClimbs { current: Climb?, previous: Climb? }
+
+pub fn recent_climbs(flight: Flight) -> RecentClimbs {
+  climbs = find_climbs(flight)
+  latest = climbs.last() else return RecentClimbs { current: none, previous: none }
+  if flight.is_over() or flight.ticks() - latest.last > longest_leveling {
+    return RecentClimbs { current: none, previous: latest }
+  }
+
+  // A gain that was up to date would give away the air before the gauge does.
+  reported = min(latest.last, flight.ticks() - lag_ticks)
+  RecentClimbs {
+    current: Climb.of(flight, latest.first, reported),
+    previous: climbs.get(climbs.size - 2),
+  }
+}
+
+// The first and last tick of each spell of banking off tow. The cockpit asks for every frame, so
+// this doesn't look through the tow, which can be of any length.
+fn find_turns(flight: Flight) -> List<(Size, Size)> {
   var turns = List<(Size, Size)>()
-  for tick, fix in track {
-    if fix.glider.stage is :towed or fix.glider.pull.abs() < glider.pull_of(1) { continue }
+  for tick in flight.tow_ticks() + 1..=flight.ticks() {
+    if flight.track[tick].glider.pull.abs() < glider.pull_of(1) { continue }
     if edit turns.last() is some(turn) and tick - turn.1 <= longest_leveling {
       turn.1 = tick
     } else {

@@ -1,7 +1,10 @@
+import ./course { Course }
 import ./format
 import ./geometry { whole }
+import ./glider { Bank, Controls }
 import ./play
 import ./race { Race }
+import ./sky { Sky }
 
 test "a climb has its start, its length and its heights" {
   [climb] = find_climbs(play.second_on_day_109().app.race.player) else panic("there's one climb")
@@ -28,4 +31,95 @@ test "climbs come after the tow, in order, and never overlap" {
       previous = climb.last
     }
   }
+}
+
+// A bank, and how many ticks it's held for.
+type Spell = (Bank, u8)
+
+// A tow of this many ticks, and then each spell, and fifteen seconds with the wings level.
+fn controls_for(tow_ticks: Int, spells: [Spell]) -> List<Controls> {
+  var controls = List.filled(tow_ticks, Controls {})
+  for (bank, ticks) in spells + [(0, 60)] {
+    controls.grow_by(ticks, Controls { steering: :bank(bank), release: true })
+  }
+
+  controls
+}
+
+fn flown(day: Int, tow_ticks: Int, spells: [Spell]) -> Flight {
+  sky = Sky.new(day)
+  var flight = Flight.new(Course.new(day), 0.0)
+  for controls in controls_for(tow_ticks, spells) { flight.advance(sky, controls) }
+  flight
+}
+
+fn is_banked(flight: Flight, tick: Int) -> Bool { flight.track[tick].glider.pull.abs() >= 35 }
+
+// The first tick of banking by which a climb's turn has gone all the way round.
+fn round_at(flight: Flight, climb: Climb) -> Int {
+  var degrees = 0.0, least = 0.0, most = 0.0
+  for tick in climb.first + 1..=climb.last {
+    (before, after) = (flight.track[tick - 1].glider, flight.track[tick].glider)
+    degrees += turn_between(before.heading, after.heading).to_degrees()
+    (least, most) = (min(least, degrees), max(most, degrees))
+    if most - least >= 360.0 and is_banked(flight, tick) { return tick }
+  }
+
+  panic("a climb goes all the way round")
+}
+
+// The ticket's rule for one moment, in hindsight, from the climbs that the analysis lists.
+fn plain_recent(flight: Flight, listed: [Climb], now: Int) -> RecentClimbs {
+  var recent = RecentClimbs { current: none, previous: none }
+  for climb in listed {
+    if now > climb.last + 40 or (now == flight.ticks() and flight.is_over()) {
+      recent.previous = climb
+    } else if now >= climb.first and now >= round_at(flight, climb) {
+      var last = now
+      while not is_banked(flight, last) { last -= 1 }
+      last = min(last, now - 10)
+      height_out = F64(flight.track[last].glider.height) / 1000.0
+      recent.current = Climb { ..climb, last, height_out }
+    }
+  }
+
+  recent
+}
+
+// Flies again, checks every tick against the analysis, and says how many climbs that lists.
+fn check_recent(day: Int, tow_ticks: Int, spells: [Spell]) -> Int {
+  ended = flown(day, tow_ticks, spells)
+  (sky, listed) = (Sky.new(day), find_climbs(ended))
+  var flight = Flight.new(Course.new(day), 0.0)
+  for controls in controls_for(tow_ticks, spells) {
+    flight.advance(sky, controls)
+    expect recent_climbs(flight) == plain_recent(ended, listed, flight.ticks())
+  }
+
+  listed.size
+}
+
+test "at every tick, the recent climbs are those that the analysis will list" (
+  day: u32,
+  tow_ticks: u8,
+  spells: List<Spell>,
+) {
+  set_time_limit(120s)
+  _ = check_recent(day, 100 + tow_ticks, spells.first_items(6))
+}
+
+test "leveling for about ten seconds ends a climb just when it does in the analysis" {
+  ticks: u8 = each(38, 39, 40, 41, 42)
+  expect check_recent(1, 400, [(2, 100), (0, ticks), (2, 100)]) == if ticks < 40 { 1 } else { 2 }
+}
+
+test "a turn that never goes round leaves the climb before it as the latest" {
+  expect check_recent(1, 400, [(-3, 100), (0, 60), (2, 50), (-2, 50)]) == 1
+}
+
+test "landing in a circle ends the climb, at the ground" {
+  spells: List<Spell> = List.filled(3, (3, 255))
+  expect check_recent(1, 100, spells) == 1
+  recent = recent_climbs(flown(1, 100, spells))
+  expect recent.current is none and recent.previous?.height_out == 0.0
 }
