@@ -3,6 +3,7 @@ import ./app { App }
 import ./format
 import ./panel
 import ./play { Game, tick_at }
+import ./climbs
 
 // The results and the analysis both say it.
 fn check_advised(take game: Game, words: Str) {
@@ -42,7 +43,12 @@ test "ten seconds are worth saving, as the clock shows them" {
 
 fn glide_line_says_home(app: App) -> Bool {
   var frame = Frame.new((28, panel.instrument_rows))
-  panel.draw_instruments(edit frame, app.race.player_senses(0), app.helm)
+  panel.draw_instruments(
+    edit frame,
+    app.race.player_senses(0),
+    climbs.recent_climbs(app.race.player),
+    app.helm,
+  )
   frame.text().contains("Glide  home")
 }
 

@@ -11,6 +11,11 @@ pub fn minutes(seconds: Int) -> Text { "{seconds / 60}:{(seconds % 60).zero_pad(
 
 pub fn kilometers(meters: F64) -> Text { "{(meters / 1000.0).to_fixed(1)} km" }
 
+pub fn gain(meters: F64) -> Text {
+  rounded = whole(meters)
+  "{if rounded < 0 { "-" } else { "+" }}{rounded.abs()} m"
+}
+
 pub fn rate(climb: F64) -> Text {
   tenths = whole(climb * 10.0)
   "{if tenths < 0 { "-" } else { "+" }}{tenths.abs() / 10}.{tenths.abs() % 10}"
@@ -39,5 +44,6 @@ pub fn best_glide(advice: Advice) -> Text {
 }
 
 expect clock(4 * 605 + 3) == "10:05"
+expect gain(-0.4) == "+0 m" and gain(-266.6) == "-267 m" and gain(412.4) == "+412 m"
 expect rate(-0.04) == "+0.0" and rate(-1.26) == "-1.3" and rate(0.5) == "+0.5"
 expect outcome(:landed(12_340.0)) == "down 12.3 km out"

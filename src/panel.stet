@@ -1,5 +1,7 @@
-// The instruments. Like the map, they're drawn from the player's Senses.
+// The instruments. Like the map, they're drawn from the player's Senses, and the two lines on
+// climbs from a record that's as late as the gauge.
 import extra/tui { Frame, Run }
+import ./climbs { Climb, RecentClimbs }
 import ./course { PointIndex, point_name }
 import ./format
 import ./geometry { Vec, heading_of, origin, whole }
@@ -10,7 +12,7 @@ import ./picture { Picture, Rgb, rgb }
 import ./race { Standing }
 import ./senses { Mark, Senses }
 
-pub const instrument_rows = 7
+pub const instrument_rows = 9
 
 // A circle and a half.
 pub const scope_ticks = 140
@@ -30,7 +32,7 @@ pub fn put_rows(edit frame: Frame, rows: [List<Run>]) {
   for index, runs in rows { frame.put_row(1, index, runs) }
 }
 
-pub fn draw_instruments(edit frame: Frame, senses: Senses, helm: Helm) {
+pub fn draw_instruments(edit frame: Frame, senses: Senses, recent: RecentClimbs, helm: Helm) {
   wind_speed = whole(senses.wind.length() * 3.6)
   put_rows(edit frame, [
     [
@@ -40,6 +42,8 @@ pub fn draw_instruments(edit frame: Frame, senses: Senses, helm: Helm) {
       run(format.rate(senses.average), climb_color(senses.average)),
     ],
     needle(senses.gauge, frame.columns - 2),
+    [run("This   ")] + climb_figures(recent.current),
+    [run("Last   ")] + climb_figures(recent.previous),
     [
       run("Height "),
       run("{senses.altimeter} m".pad_end(7), white, true),
@@ -67,6 +71,14 @@ pub fn needle(climb: F64, columns: Int) -> List<Run> {
       run("─", unlit)
     }
   })
+}
+
+fn climb_figures(shown: Climb?) -> List<Run> {
+  climb = shown else return [run("-")]
+  [
+    run("{format.gain(climb.gain())}  ", white),
+    run(format.rate(climb.rate()), climb_color(climb.rate())),
+  ]
 }
 
 fn steering(senses: Senses, helm: Helm) -> List<Run> {

@@ -1,4 +1,5 @@
 import ./geometry { vec }
+import ./play { Game, Press, down }
 import ./screens { gliding, screen_of, text_of }
 
 test "the needle and the figure both show the late gauge" {
@@ -25,6 +26,7 @@ test "the wind's arrow points the way that it blows" {
   draw_instruments(
     edit frame,
     Senses { ..app.race.player_senses(0), wind: vec(2.5, 0.0) },
+    RecentClimbs { current: none, previous: none },
     app.helm,
   )
   expect frame.text().contains("Wind   → 9 km/h")
@@ -120,4 +122,107 @@ test "lift is called only where the air was rising, and always where it rose wel
 
     app.beat()
   }
+}
+
+// What the This and Last lines say once the clock reaches a time.
+fn Game.climbs_at(edit self, clock: Str) -> (Text, Text) {
+  @fly_to(clock)
+  screen = @screen()
+  (words_after(screen, "This   "), words_after(screen, "Last   "))
+}
+
+fn words_after(screen: Str, label: Str) -> Text {
+  rest = screen.cut_text(label).1 else panic("there's no {label}line")
+  rest.lines()[0].trim()
+}
+
+test "a climb is under This once it has gone round, and under Last once it's over" {
+  var game = play.start(109)
+  expect game.climbs_at("2:00") == ("-", "-")
+  game.fly([("4:00", " "), ("6:32", " ")])
+  expect game.climbs_at("6:40") == ("-", "-")
+  expect game.climbs_at("8:00") == ("+321 m  +3.8", "-")
+  expect game.climbs_at("8:01") == ("+325 m  +3.8", "-")
+  game.fly([("10:30", "\r")])
+  expect game.climbs_at("11:00") == ("-", "+839 m  +3.4")
+  game.fly_out([])
+  expect game.shows("You home in 19:27")
+}
+
+test "less than a circle, and rounding a point, show on neither line" {
+  var game = play.start(109)
+  game.fly([("4:00", " "), ("6:32", " "), ("10:30", "\r"), ("11:30", " "), ("11:36", "\r")])
+  for clock in ["11:36", "12:30", "14:30"] { expect game.climbs_at(clock) == ("-", "+839 m  +3.4") }
+  expect game.app.race.player.progress.reached == 2
+}
+
+test "leveling for five seconds doesn't end a climb" {
+  var game = play.start(109)
+  game.fly([("4:00", " "), ("6:32", " "), ("8:00", " "), ("8:05", " ")])
+  expect game.climbs_at("8:05") == ("+333 m  +3.8", "-")
+  expect game.climbs_at("9:00").1 == "-"
+  game.fly([("10:30", "\r")])
+  expect game.climbs_at("11:00") == ("-", "+644 m  +2.6")
+}
+
+test "leveling for fifteen seconds makes two climbs, and one that lost height has minus figures" {
+  var game = play.start(109)
+  game.fly([("4:00", " "), ("6:32", " "), ("8:00", " "), ("8:15", " ")])
+  expect game.climbs_at("9:00") == ("-85 m  -2.0", "+333 m  +3.8")
+  game.fly([("10:30", "\r")])
+  expect game.climbs_at("11:00") == ("-", "-267 m  -1.9")
+}
+
+test "Last stays until the next climb is over" {
+  var game = play.start(72)
+  game.fly([("4:00", " "), ("4:43", " "), ("7:00", "\r")])
+  expect game.climbs_at("8:00") == ("-", "+220 m  +1.5")
+  game.fly([("11:42", " ")])
+  expect game.climbs_at("13:00") == ("+206 m  +2.7", "+220 m  +1.5")
+  game.fly([("14:00", "\r")])
+  expect game.climbs_at("15:00") == ("-", "+292 m  +1.9")
+}
+
+test "taking over brings back both lines, and a new race clears them" {
+  var game = play.well_judged_on_day_72()
+  game.press("a{down}\rf")
+  expect game.shows("Day 72 11:42") and game.climbs_at("11:42") == ("-", "+220 m  +1.5")
+  game.press("?" + each("r", "n") + "\r")
+  expect game.climbs_at("0:00") == ("-", "-")
+}
+
+fn in_second_climb() -> Game {
+  var game = play.start(109)
+  game.fly([("4:00", " "), ("6:32", " "), ("8:00", " "), ("8:15", " ")])
+  game.fly_to("9:00")
+  game
+}
+
+test "taking over in a climb brings back its figures" {
+  var game = in_second_climb()
+  then = game.climbs_at("9:00")
+  game.fly_out([("10:30", "\r")])
+  game.app.show_moment(play.tick_at("9:00"))
+  game.press("f")
+  expect game.shows("Practice") and game.climbs_at("9:00") == then
+}
+
+test "each rate is in the gauge's color for it" {
+  app = in_second_climb().app
+  (screen, recent) = (screen_of(app), climbs.recent_climbs(app.race.player))
+  for (row, shown) in [(3, recent.current), (4, recent.previous)] {
+    rate = shown?.rate() else panic("both lines have a climb")
+    colored = screen[row][52..].filter(cell => cell.style.color == climb_color(rate).color())
+    expect text_of([colored]) == format.rate(rate)
+  }
+}
+
+test "the whole cockpit fits 80 by 24, with eight rows for the scope" {
+  screen = screen_of(in_second_climb().app)
+  labels = screen[1..22].map(row => text_of([copy row[53..59]]))
+  expect labels[0] == "Climb " and labels[1].contains("─")
+  expect labels[2..9] == ["This  ", "Last  ", "Height", "Speed ", "Steer ", "Wind  ", "Glide "]
+  expect screen[10..18].all(row => row[52].style.background == rgb(8, 10, 16).color())
+  for place in 1..=4 { expect labels[16 + place].starts_with("{place} ") }
+  expect text_of(screen[22..]).contains("Space levels") and text_of(screen[22..]).contains("? help")
 }

@@ -60,13 +60,19 @@ pub fn tick_at(clock: Str) -> Int {
 // Keys, and the time on the clock when they're pressed.
 pub type Press = (Text, Text)
 
-// Presses each key just as the clock reaches its time, and then flies on to the results.
-pub fn Game.fly_out(edit self, presses: [Press]) {
+pub fn Game.fly_to(edit self, clock: Str) { @skip(tick_at(clock) - @app.race.tick) }
+
+// Presses each key just as the clock reaches its time.
+pub fn Game.fly(edit self, presses: [Press]) {
   for (clock, keys) in presses {
-    @skip(tick_at(clock) - @app.race.tick)
+    @fly_to(clock)
     @press(keys)
   }
+}
 
+// Presses the keys, and then flies on to the results.
+pub fn Game.fly_out(edit self, presses: [Press]) {
+  @fly(presses)
   while @app.replay is none { @app.beat() }
 }
 

@@ -4,6 +4,7 @@ import extra/tui { Frame, Run }
 import ./analysis { Analysis }
 import ./app { App, Pace }
 import ./cards
+import ./climbs { recent_climbs }
 import ./format
 import ./glide { Glide }
 import ./glider
@@ -111,6 +112,7 @@ fn cockpit(app: App) {
 
   senses = app.race.player_senses(map.trail_ticks)
   rivals = app.race.rivals_in_sight()
+  recent = recent_climbs(app.race.player)
   ui.canvas(height: :fixed(1), (edit frame) => {
     day = if app.is_practice() { "Practice  Day" } else { "Day" }
     title = " {day} {app.race.day}  {format.clock(app.race.player.ticks()).pad_start(5)}  "
@@ -136,7 +138,7 @@ fn cockpit(app: App) {
     () => {
       ui.canvas(
         height: :fixed(panel.instrument_rows),
-        (edit frame) => panel.draw_instruments(edit frame, senses, app.helm),
+        (edit frame) => panel.draw_instruments(edit frame, senses, recent, app.helm),
       )
       ui.canvas((edit frame) => panel.draw_scope(edit frame, senses))
       rows(panel.standing_rows(app.race.standings()))
