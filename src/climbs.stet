@@ -20,6 +20,13 @@ fn Climb.of(flight: Flight, first: Size, last: Size) -> Climb {
   }
 }
 
+spec fn Climb.has_heights_of(self, track: [Fix]) -> Bool {
+  1 <= @first < track.size
+    and @last < track.size
+    and identical(@height_in, F64(track[@first - 1].glider.height) / 1000.0)
+    and identical(@height_out, F64(track[@last].glider.height) / 1000.0)
+}
+
 pub fn Climb.ticks(self) -> Int { @last + 1 - @first }
 
 pub fn Climb.gain(self) -> F64 { @height_out - @height_in }
@@ -41,6 +48,13 @@ pub fn average_rate(climbs: [Climb]) -> F64? {
 
 // The turns off tow that went all the way round, in order.
 pub fn find_climbs(flight: Flight) -> List<Climb> {
+  // Each has the real heights at its ends, and they come more than ten seconds apart.
+  claim every climb in result {
+    climb.first <= climb.last and climb.has_heights_of(flight.track)
+  }
+
+  claim every later in 1..result.size { result[later - 1].last + 40 < result[later].first }
+
   find_turns(flight)
     .filter(((first, last)) => goes_round(flight.track[first..=last]))
     .map(((first, last)) => Climb.of(flight, first, last))
@@ -50,6 +64,26 @@ pub fn find_climbs(flight: Flight) -> List<Climb> {
 pub data RecentClimbs { current: Climb?, previous: Climb? }
 
 pub fn recent_climbs(flight: Flight) -> RecentClimbs {
+  // They're the last of the climbs that the analysis would list, and none is passed over.
+  spec listed = find_climbs(flight)
+  spec over = listed.size - if result.current is none { 0 } else { 1 }
+  claim identical(result.previous, listed.get(over - 1))
+  claim if result.current is some(climb) {
+    climb.first == listed[over].first
+      and climb.last == min(listed[over].last, flight.ticks() - 10)
+      and climb.has_heights_of(flight.track)
+  }
+
+  // A climb goes on through ten seconds with no bank, or until the flight ends.
+  claim (result.current is not none)
+    == (listed.last() is some(climb) and flight.ticks() <= climb.last + 40 and not flight.is_over())
+
+  // In flight, neither runs on into air that the gauge hasn't reported.
+  claim if result.current is some(climb) { climb.last <= flight.ticks() - 10 }
+  claim if result.previous is some(climb) and not flight.is_over() {
+    climb.last <= flight.ticks() - 10
+  }
+
   climbs = find_climbs(flight)
   latest = climbs.last() else return RecentClimbs { current: none, previous: none }
   if flight.is_over() or flight.ticks() - latest.last > longest_leveling {
@@ -67,6 +101,11 @@ pub fn recent_climbs(flight: Flight) -> RecentClimbs {
 // The first and last tick of each spell of banking off tow. The cockpit asks for every frame, so
 // this doesn't look through the tow, which can be of any length.
 fn find_turns(flight: Flight) -> List<(Size, Size)> {
+  claim every turn in result { 1 <= turn.0 <= turn.1 <= flight.ticks() }
+  claim every later in 0..result.size, earlier in 0..later {
+    result[earlier].1 + 40 < result[later].0
+  }
+
   var turns = List<(Size, Size)>()
   for tick in flight.tow_ticks() + 1..=flight.ticks() {
     if flight.track[tick].glider.pull.abs() < glider.pull_of(1) { continue }

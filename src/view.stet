@@ -89,7 +89,10 @@ fn cockpit(app: App) {
     identical(told, known) and identical(seen, app.race.rivals_in_sight())
   }
 
-  claim before panel.draw_instruments(_, told) { identical(told, known) }
+  claim before panel.draw_instruments(_, told, climbs_told) {
+    identical(told, known) and identical(climbs_told, recent_climbs(app.race.player))
+  }
+
   claim before panel.draw_scope(_, told) { identical(told, known) }
   claim before panel.course_bar(told) { identical(told, known) }
   claim before panel.advice(told) { identical(told, known) }
