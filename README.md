@@ -36,6 +36,15 @@ It needs a UTF-8 terminal with 256 colors or more, and at least 80 by 24. A larg
   shows in blue how much of the course you can glide. Once that reaches H, more height is only
   worth what you can turn into speed.
 
+## This climb and the last
+Two lines under the gauge help you choose when to go. Each gives the height gained and the average
+rate, as in `+412 m  +2.9`, or a dash if there's nothing to show.
+- **This** is the climb that you're in. It appears once your turn has gone all the way round, and
+  counts from where that turn began. Its figures are as late as the gauge. They wait while you level
+  out, and catch up if you circle again within ten seconds.
+- **Last** is your latest climb that's over, as the analysis will list it. A climb moves there once
+  you've flown straight for more than ten seconds, and stays until the next one is over.
+
 ## After the race
 - **The analysis** splits each pilot's time into tow, climbing and gliding, and so the gap between
   you and the fastest rival. It lists your climbs: ↑ and ↓ choose one, Enter shows it in the replay,
@@ -64,6 +73,10 @@ Each proof covers the calls that return, so none rules out a panic.
 - **The live map and instruments** are handed that record, and the map only rivals within 3 km. The
   live screen never asks for the lift at a place, and the replay opens only once every flight is
   over. The proof stops at what they're handed: what they draw from it is only tested.
+- **This and Last.** The instruments are also handed the latest of the climbs that the analysis
+  would list so far, with their real heights. A climb is This until over ten seconds have passed
+  with no turning, or the flight ends, and then it's Last. In flight, neither runs on past what the
+  gauge has reported. Finding the climbs, and the figures on the screen, are only tested.
 - **The range's inputs.** The disk, the blue of the route and the bar, and the Glide line are all
   worked out from the real wind, the chosen speed and the altimeter. That the answer can be flown is
   only tested.
@@ -93,6 +106,8 @@ Each proof covers the calls that return, so none rules out a panic.
   wrong way. Places inside are flown to with the player's banks alone, too. Other tests read the
   range and the Glide line off the screen, and fly to see that they're true. All of those flights
   meet no sink. The bar is blue up to a point just when that point is in range.
+- **That Last agrees with the analysis after the race.** At every tick of generated flights, both
+  lines' climbs are compared with those that are listed at the end.
 - **That nothing hidden shows.** The live screen is the same whatever the air of the last ten ticks
   was, apart from the altimeter. The map is the same with or without a rival who's out of sight.
 - **That all in sight is reported and drawn,** that what's reported is really there, and that a

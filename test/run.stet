@@ -31,6 +31,7 @@ fn main() {
   wait_for(terminal, edit screen, "day 7")
   terminal.add("\r4".bytes)
   wait_for(terminal, edit screen, "Climb  +5.")
+  wait_for(terminal, edit screen, "Last   -")
   terminal.add(" ".bytes)
   wait_for(terminal, edit screen, "You landed")
   terminal.add("a".bytes)
