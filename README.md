@@ -57,57 +57,52 @@ rate, as in `+412 m  +2.9`, or a dash if there's nothing to show.
   stands, and r or n starts a real race again.
 
 ## What's proved
-Each proof covers the calls that return, so none rules out a panic.
-- **The tow.** The glider leaves the tow just when its controls say so, and is never on tow again.
-  The game asks for that only when Space is pressed: not for another flying key, or as time passes.
-  Once it has asked, the line drops as soon as the race moves on.
+The race moves in ticks of a quarter second. The proofs stop at what each screen is handed, so the
+figures, words and pictures that it draws are only tested. No proof rules out a crash.
+- **The tow.** No key but Space lets go, and nor does waiting. Once you've let go, the line drops as
+  soon as the race moves on, and you never get it back.
 - **No power.** Off tow, a glider sinks at least a meter a second through the air, whatever the
-  pilot does, and gains height only where the sky's air is rising.
-- **The same glider in the same air.** Each tick moves the player and every rival by one rule, in
-  the sky's wind and its lift at their own place, height and time.
-- **What a pilot is told.** The gauge is the glider's true climb of exactly ten ticks, or 2½
-  seconds, before. Its average and the trail's climbs are as late, and the altimeter is rounded down
-  to 10 m. Every cloud, flock and circling glider that's reported is within sight.
-- **Rivals** decide from just that record, and that decision sets their controls. The build also
-  refuses any use of the sky's module in theirs.
-- **The live map and instruments** are handed that record, and the map only rivals within 3 km. The
-  live screen never asks for the lift at a place, and the replay opens only once every flight is
-  over. The proof stops at what they're handed: what they draw from it is only tested.
-- **This and Last.** The instruments are also handed the latest of the climbs that the analysis
-  would list so far, with their real heights. A climb is This until over ten seconds have passed
-  with no turning, or the flight ends, and then it's Last. In flight, neither runs on past what the
-  gauge has reported. Finding the climbs, and the figures on the screen, are only tested.
+  pilot does, and gains height only where the air is rising.
+- **The same glider in the same air.** One rule moves you and every rival, in the day's wind and the
+  lift at each glider's own place, height and time.
+- **What a pilot is told.** The gauge is the glider's true climb of exactly 2½ seconds before. Its
+  average and the trail's climbs are as late, and the altimeter is rounded down to 10 m. Every
+  cloud, flock and circling glider that's reported is within sight.
+- **Rivals** decide from just what a pilot is told, and each decision sets their controls. The build
+  refuses code of theirs that reads the air directly.
+- **Your map and instruments** are handed what a pilot is told, and the map only rivals within 3 km.
+  The cockpit never works out the lift at a place, and the replay opens only once every flight is
+  over.
+- **This and Last** are the latest of the climbs found so far, with their real heights. A climb
+  moves to Last once its end is over ten seconds ago, or the flight is over. In flight, neither
+  counts air that the gauge hasn't yet reported.
 - **The range's inputs.** The disk, the blue of the route and the bar, and the Glide line are all
-  worked out from the real wind, the chosen speed and the altimeter. That the answer can be flown is
-  only tested.
+  worked out from the real wind, your chosen speed and the altimeter.
 - **The course.** A point counts just when it's the next one and the glider is in its zone, even
-  as it touches down, and never on tow. Nobody is listed as home without all four in order, and a
-  flight that's over doesn't change.
-- **The replay.** A flight's record gains each tick's real glider and climb, and its past never
-  changes. The lift that the replay paints is worked out from the race's own sky, at the replay's
-  moment and the height flown then. Its colors and places on the screen are only tested.
+  as it touches down, but never on tow. Nobody is listed as home without the three points and the
+  finish, in order. A flight that's over doesn't change.
+- **The replay.** Each tick of a flight is recorded as it was flown, and never changed. The lift is
+  worked out from the race's own air, at the replay's moment and your height then.
 - **Taking over** is refused just on tow and at the flight's end. Otherwise it brings back the whole
-  race, rivals and air included, as your controls up to that moment had left it. From there, as
-  from takeoff, each tick depends only on the day and on how your controls have been set. That the
-  same keys set them the same way is only tested.
-- **The real result** is noted when you first take over. No key and no ending changes it after
-  that, short of going back to takeoff, and the results of practice never use a real race's
-  verdict. Working out the place, and the words on the screens, are only tested.
+  race, rivals and air included, as it was at that moment. From there, as from takeoff, the race
+  depends only on the day and on how your controls have been set.
+- **Your real result** is noted when you first take over, and nothing changes it until a new race
+  starts. The results of practice never give a real race's verdict.
 - **The analysis's sums.** Each pilot's three times add up to that pilot's clock, and the parts of
-  a gap add up to the difference between the two clocks. Finding the climbs, choosing the rival and
-  drawing it all are only tested.
+  a gap add up to the difference between the two clocks.
 
 ## What's only tested
 - **The best glide.** It's compared with every glide that a player could have tried from the Glide
   line, on two flights. Other tests read the advice off the screen, follow it by the keys, and get
   home on the very tick.
-- **The gliding range.** The tests fly the real glider to within 20 m of places on its edge and all
-  over its inside, from any height, in many winds and from many attitudes, including fast turns the
-  wrong way. Places inside are flown to with the player's banks alone, too. Other tests read the
-  range and the Glide line off the screen, and fly to see that they're true. All of those flights
-  meet no sink. The bar is blue up to a point just when that point is in range.
-- **That Last agrees with the analysis after the race.** At every tick of generated flights, both
-  lines' climbs are compared with those that are listed at the end.
+- **That the gliding range can be flown.** The tests fly the real glider to within 20 m of places on
+  its edge and all over its inside, from any height, in many winds and from many attitudes,
+  including fast turns the wrong way. Places inside are flown to with the player's banks alone, too.
+  Other tests read the range and the Glide line off the screen, and fly to see that they're true.
+  All of those flights meet no sink. The bar is blue up to a point just when that point is in range.
+- **Finding the climbs:** what counts as one, where it starts and ends, and so how long you may
+  level out in it. Also that Last agrees with the analysis after the race. At every tick of
+  generated flights, both lines' climbs are compared with those that are listed at the end.
 - **That nothing hidden shows.** The live screen is the same whatever the air of the last ten ticks
   was, apart from the altimeter. The map is the same with or without a rival who's out of sight.
 - **That all in sight is reported and drawn,** that what's reported is really there, and that a
@@ -116,5 +111,7 @@ Each proof covers the calls that return, so none rules out a panic.
   the same choices. Rivals usually get round.
 - **The replay's screen,** against notes taken during the flight. Its missed thermals are checked
   against a plain model of the rule, and the time spent circling against the turns that were flown.
-- That the other keys set the right controls, the weather, the size of the zones, the order of the
-  standings and the rest of the screens.
+- **The keys:** that Space does let go, that the others set the right controls, and that the same
+  keys set them the same way after taking over.
+- The weather, the size of the zones, the order of the standings and your place in them, which
+  rival the gap is to, and the rest of the screens.
