@@ -88,4 +88,6 @@
 - A flight that was taken over is practice. Its cockpit, results, replay and analysis say so, and
   never say that the player won. The last two cover it from takeoff, in place of the flight before.
   Its results give the real place and outcome too, until r or n starts a real race.
+- In terminals up to 240 by 67, the replay answers a key within half a second, even after one was
+  held.
 - Nothing is saved between runs.

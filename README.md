@@ -10,7 +10,8 @@ takes about five minutes.
     tmp/main       # a random day
     tmp/main 7     # day 7, whose weather and course are always the same
 
-It needs a UTF-8 terminal with 256 colors or more, and at least 80 by 24. A larger one looks better.
+It needs a UTF-8 terminal with 256 colors or more, and at least 80 by 24. A larger one looks better,
+and the replay keeps its pace up to 240 by 67.
 
 | Key | In flight | In the replay |
 |-|-|-|
@@ -111,6 +112,8 @@ figures, words and pictures that it draws are only tested. No proof rules out a 
   the same choices. Rivals usually get round.
 - **The replay's screen,** against notes taken during the flight. Its missed thermals are checked
   against a plain model of the rule, and the time spent circling against the turns that were flown.
+- **The replay's speed.** A script times every zoom against the near one, and slow/replay.stet times
+  the range zoom's pace and keys in the built program. Its air is compared with a plain drawing.
 - **The keys:** that Space does let go, that the others set the right controls, and that the same
   keys set them the same way after taking over.
 - The weather, the size of the zones, the order of the standings and your place in them, which

@@ -15,14 +15,14 @@ import ./panel { run }
 import ./picture { Picture, Rgb, rgb }
 import ./race { Race }
 import ./replay { Refusal, Replay }
-import ./sky { Sky, lift_among }
+import ./sky { Core, Sky, lift_among }
 
 const miss_color = rgb(255, 215, 90)
 
 pub fn draw_map(edit frame: Frame, race: Race, replay: Replay, zoom: Zoom) {
   // No trail runs on past the replay's moment, and the columns are cut at the player's height.
   claim before Flight.trail(_, tick, _) { tick == replay.tick }
-  claim before draw_columns(_, _, at, _) {
+  claim before columns_over(_, _, at, _) {
     identical(at, to_meters(race.player.fix_at(replay.tick).glider.height))
   }
 
@@ -36,8 +36,9 @@ pub fn draw_map(edit frame: Frame, race: Race, replay: Replay, zoom: Zoom) {
   picture.paint((_, color) => color.mix(black, 0.55))
   signs = look_around(race.sky, position, time, [])
   for cloud in signs.clouds { map.draw_cloud(edit picture, cloud) }
-  draw_air(edit picture, race.sky, height, time)
-  draw_columns(edit picture, race.sky, height, time)
+  columns = columns_over(picture, race.sky, height, time)
+  draw_air(edit picture, columns)
+  draw_columns(edit picture, columns)
   map.draw_points(edit picture, course, fix.reached)
   for entry in race.entries {
     color = palette.pilot_color(entry.rival) * 0.7
@@ -65,10 +66,26 @@ fn draw_miss(edit picture: Picture, miss: Miss, player: Vec) {
   picture.label(miss.center + offset, " missed ", black, miss_color)
 }
 
+// A thermal, from the field that it rose from to its core at one height.
+data Column { source: Vec, core: Core }
+
+// The range zoom can show thousands of these, so look for them once, and only where it shows.
+fn columns_over(picture: Picture, sky: Sky, height: F64, time: F64) -> List<Column> {
+  claim before Sky.core_of(_, _, at, _) { identical(at, height) }
+
+  sky.thermals_over(picture.center, picture.to_corner(), height, time)
+    .map(thermal => Column { source: thermal.source, core: sky.core_of(thermal, height, time) })
+    .filter(column => column.core.strength > 0.0)
+}
+
 // A slice through the air at one height.
-fn draw_air(edit picture: Picture, sky: Sky, height: F64, time: F64) {
-  cores = sky.cores_near(picture.center, picture.reach(), height, time)
-  picture.paint((place, color) => tinted(color, lift_among(cores, place)))
+fn draw_air(edit picture: Picture, columns: [Column]) {
+  picture.paint_sum(
+    columns,
+    column => (column.core.center, column.core.reach()),
+    (column, place) => lift_among([column.core], place),
+    (lift, color) => tinted(color, lift),
+  )
 }
 
 // Lift takes the color that it would give the trail of a circling glider.
@@ -78,12 +95,13 @@ fn tinted(color: Rgb, lift: F64) -> Rgb {
 }
 
 // Joins each core to the field that it rose from, which shows how it leans.
-fn draw_columns(edit picture: Picture, sky: Sky, height: F64, time: F64) {
-  for thermal in sky.thermals_near(picture.center, picture.reach(), height, time) {
-    core = sky.core_of(thermal, height, time)
-    if core.strength < 1.0 or distance(thermal.source, core.center) < core.radius { continue }
-    edge = core.center + (thermal.source - core.center).normalize_or_zero() * core.radius
-    picture.line(edge, thermal.source, rgb(230, 170, 90), 2)
+fn draw_columns(edit picture: Picture, columns: [Column]) {
+  for column in columns {
+    Column { source, core } = column
+    if distance(core.center, picture.center) > picture.reach() { continue }
+    if core.strength < 1.0 or distance(source, core.center) < core.radius { continue }
+    edge = core.center + (source - core.center).normalize_or_zero() * core.radius
+    picture.line(edge, source, rgb(230, 170, 90), 2)
   }
 }
 
@@ -92,7 +110,8 @@ pub fn draw_scope(edit frame: Frame, race: Race, replay: Replay) {
   plane = race.player.fix_at(replay.tick).glider
   trail = race.player.trail(replay.tick, panel.scope_ticks)
   var picture = Picture.new(frame, panel.scope_center(trail, plane.position, race.sky.wind), 450.0)
-  draw_air(edit picture, race.sky, to_meters(plane.height), seconds_at(replay.tick))
+  columns = columns_over(picture, race.sky, to_meters(plane.height), seconds_at(replay.tick))
+  draw_air(edit picture, columns)
   picture.paint((_, color) => color * 0.55)
   for mark in trail { picture.dot(mark.aligned(race.sky.wind), white) }
   map.draw_player(edit picture, plane.position, plane.heading)

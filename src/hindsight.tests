@@ -221,3 +221,43 @@ test "with little to gain, nothing is marked and g does nothing" {
   game.press("g")
   expect game.screen() == before and not before.contains("◆")
 }
+
+// The air and its columns, from all the thermals out to the corners, for one pixel at a time.
+fn draw_plainly(edit picture: Picture, sky: Sky, height: F64, time: F64) {
+  cores = sky.cores_near(picture.center, picture.reach(), height, time)
+  picture.paint((place, color) => tinted(color, lift_among(cores, place)))
+  for thermal in sky.thermals_near(picture.center, picture.reach(), height, time) {
+    core = sky.core_of(thermal, height, time)
+    if core.strength < 1.0 or distance(thermal.source, core.center) < core.radius { continue }
+    edge = core.center + (thermal.source - core.center).normalize_or_zero() * core.radius
+    picture.line(edge, thermal.source, rgb(230, 170, 90), 2)
+  }
+}
+
+type Height = Int where 0 <= it <= 1500
+type Time = Int where 0 <= it <= 7000
+type Width = Int where 1 <= it <= 40
+type Rows = Int where 1 <= it <= 12
+type PixelSide = Int where 10 <= it <= 1000
+
+test "a picture of any shape and scale has all of the air" (
+  day: u32,
+  east: i8,
+  north: i8,
+  height: Height,
+  time: Time,
+  size: (Width, Rows),
+  pixel_side: PixelSide,
+) {
+  set_time_limit(120s)
+  var frame = Frame.new(size), plain_frame = Frame.new(size)
+  span = F64(pixel_side * min(size.0, size.1 * 2))
+  var picture = Picture.new(frame, vec(F64(east), F64(north)) * 50.0, span), plain = copy picture
+  columns = columns_over(picture, Sky.new(day), F64(height), F64(time))
+  draw_air(edit picture, columns)
+  draw_columns(edit picture, columns)
+  picture.draw(edit frame)
+  draw_plainly(edit plain, Sky.new(day), F64(height), F64(time))
+  plain.draw(edit plain_frame)
+  expect frame.runs() == plain_frame.runs()
+}

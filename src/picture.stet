@@ -51,6 +51,9 @@ pub fn Picture.new(frame: Frame, center: Vec, span: F64) -> Picture {
 
 fn snap(meters: F64, step: F64) -> F64 { (meters / step).round() * step }
 
+// From the center to the northeast corner.
+pub fn Picture.to_corner(self) -> Vec { vec(F64(@columns) / 2.0, F64(@rows)) * @pixel_side }
+
 // How far the corners are from the center.
 pub fn Picture.reach(self) -> F64 { distance(@center, @place_at(0.0, 0.0)) }
 
@@ -72,6 +75,29 @@ pub fn Picture.paint(edit self, shade: fn(Vec, Rgb) -> Rgb) {
       @pixels[at] = shade(@place_at(F64(x) + 0.5, F64(y) + 0.5), @pixels[at])
     }
   }
+}
+
+// The same, from the sum of what some sources give each place. A source gives nothing outside its
+// `circle`, so each is asked only about the pixels around that.
+pub fn Picture.paint_sum<T>(
+  edit self,
+  sources: [T],
+  circle: fn(T) -> (Vec, F64),
+  amount: fn(T, Vec) -> F64,
+  shade: fn(F64, Rgb) -> Rgb,
+) {
+  var sums = List.filled(@pixels.size, 0.0)
+  for source in sources {
+    (center, radius) = circle(source)
+    (middle, edge) = (@pixel_of(center), radius / @pixel_side)
+    for y in max(floor(middle.y - edge), 0)..=min(floor(middle.y + edge), @rows * 2 - 1) {
+      for x in max(floor(middle.x - edge), 0)..=min(floor(middle.x + edge), @columns - 1) {
+        sums[y * @columns + x] += amount(source, @place_at(F64(x) + 0.5, F64(y) + 0.5))
+      }
+    }
+  }
+
+  for at, sum in sums { @pixels[at] = shade(sum, @pixels[at]) }
 }
 
 pub fn Picture.disk(edit self, center: Vec, radius: F64, color: Rgb, opacity: F64) {

@@ -39,6 +39,9 @@ pub data Thermal {
 // A thermal at one height and moment.
 pub data Core { center: Vec, strength: F64, radius: F64 }
 
+// How far from its center it stirs the air.
+pub fn Core.reach(self) -> F64 { extent * @radius }
+
 pub fn Sky.new(day: Int) -> Sky {
   var rng = dice([day])
   heading = uniform(edit rng, 0.0, tau)
@@ -71,12 +74,7 @@ pub fn Sky.cores_near(self, place: Vec, reach: F64, height: F64, time: F64) -> L
 // The thermals whose axis, at this height, is within `reach` of a place. That includes some that
 // have yet to rise this far, and some that have died.
 pub fn Sky.thermals_near(self, place: Vec, reach: F64, height: F64, time: F64) -> List<Thermal> {
-  least_drift = @wind * (height / fastest_rise)
-  most_drift = @wind * (height / slowest_rise)
-  upwind = place - (least_drift + most_drift) / 2
-  margin = reach + distance(least_drift, most_drift) / 2.0
-  (west, south) = square_of(upwind - vec(margin, margin), block_side)
-  (east, north) = square_of(upwind + vec(margin, margin), block_side)
+  ((west, south), (east, north)) = @blocks_under(place, vec(reach, reach), height)
   var found = List<Thermal>()
   for column in west..=east {
     for row in south..=north {
@@ -89,6 +87,41 @@ pub fn Sky.thermals_near(self, place: Vec, reach: F64, height: F64, time: F64) -
   }
 
   found
+}
+
+// All the thermals that are alive at this height, and stir the air of a rectangle or lean across it
+// on their way up. There are some others too.
+pub fn Sky.thermals_over(
+  self,
+  center: Vec,
+  to_corner: Vec,
+  height: F64,
+  time: F64,
+) -> List<Thermal> {
+  margin = max(extent * widest_radius, @wind.length() * height / slowest_rise)
+  ((west, south), (east, north)) = @blocks_under(center, to_corner + vec(margin, margin), height)
+
+  // No air that left the ground any later has got this high. Below the clouds, even the slowest
+  // and longest-lived thermal of the cycle before has died.
+  latest_start = time - height / fastest_rise
+  var found = List<Thermal>()
+  for column in west..=east {
+    for row in south..=north {
+      if @thermal_in(column, row, latest_start) is some(thermal) { found.push(thermal) }
+    }
+  }
+
+  found
+}
+
+// The southwest and northeast blocks from which an axis could lean into a rectangle by this height.
+fn Sky.blocks_under(self, center: Vec, to_corner: Vec, height: F64) -> ((Int, Int), (Int, Int)) {
+  least_drift = @wind * (height / fastest_rise)
+  most_drift = @wind * (height / slowest_rise)
+  upwind = center - (least_drift + most_drift) / 2
+  spread = distance(least_drift, most_drift) / 2.0
+  margin = to_corner + vec(spread, spread)
+  (square_of(upwind - margin, block_side), square_of(upwind + margin, block_side))
 }
 
 // The thermal of the cycle that this block is in at this time, if it has one.

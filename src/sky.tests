@@ -63,3 +63,15 @@ test "the search for nearby thermals misses none" (
 test "the air is dead once the day is over" (day: u32, height: Height) {
   expect Sky.new(day).cores_near(origin, 5000.0, F64(height), evening + 1500.0).is_empty()
 }
+
+test "the search over a rectangle misses no thermal that's alive in it" (
+  day: u32,
+  height: Height,
+  time: Time,
+) {
+  sky = Sky.new(day)
+  found = sky.thermals_over(origin, vec(12_000.0, 12_000.0), F64(height), F64(time))
+  for thermal in sky.thermals_near(origin, 12_000.0, F64(height), F64(time)) {
+    if sky.core_of(thermal, F64(height), F64(time)).strength > 0.0 { expect found.has(thermal) }
+  }
+}

@@ -172,7 +172,7 @@ fn replay_screen(app: App, replay: Replay) {
     identical(air, app.race.sky) and identical(time, then)
   }
 
-  claim before sky.Sky.cores_near(_, _, _, at, _) { identical(at, height) }
+  claim before hindsight.columns_over(_, _, at, _) { identical(at, height) }
 
   ui.canvas(
     height: :percent(17),

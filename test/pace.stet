@@ -10,7 +10,8 @@ import /src/view
 const most_times_slower = 2
 
 // The quickest of a few tries, since other work on the machine can only add time.
-fn time_to_draw(take app: App, size: (Int, Int)) -> Duration {
+fn time_to_draw(edit app: App, zoom: Zoom, size: (Int, Int)) -> Duration {
+  app.zoom = zoom
   var session = ui.Session.new(size), quickest = 1h
   for _ in 0..5 {
     start = Clock.monotonic()
@@ -43,20 +44,20 @@ fn replay_at(second: Int) -> App {
 
 fn main() -> u8 {
   // The range zoom is widest at the top of the flight, and the trail is longest at its end.
-  top = replay_at(632)
-  moments = [
+  var top = replay_at(632)
+  var moments = [
     ("cockpit at the top", flown_until(632)),
     ("replay at takeoff", replay_at(0)),
-    ("replay at the top", top),
+    ("replay at the top", replay_at(632)),
     ("replay at the end", replay_at(1167)),
   ]
 
   var slow_count = 0
-  for (title, app) in moments {
+  for edit (title, app) in moments {
     for size in [(80, 24), (80, 67), (200, 50), (240, 24), (240, 67)] {
-      allowed = time_to_draw(top, (240, 67)) * most_times_slower
+      allowed = time_to_draw(edit top, :near, (240, 67)) * most_times_slower
       for zoom in Zoom.all {
-        time = time_to_draw(App { ..app, zoom }, size)
+        time = time_to_draw(edit app, zoom, size)
         if time <= allowed { continue }
         Console.print("{title}, {zoom} zoom, {size}: took {time}, where {allowed} is allowed")
         slow_count += 1
