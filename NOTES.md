@@ -26,6 +26,8 @@
 10. Practice never changes my real result, or passes for it.
 11. Once a climb is over, the panel's figures for it agree with the analysis, apart from a meter of
     rounding.
+12. If the Glide line says home, and I press Enter and keep my speed, I get home through air that
+    neither rises nor sinks.
 
 ## Other rules
 - Everyone takes off together, and the clock runs from takeoff, so time on tow counts.
@@ -34,9 +36,9 @@
 - A point or the finish counts within 400 m, at any height, but not on tow.
 - Finishers are ranked by time, and everyone else by the distance left. The player wins a dead heat.
 - Any ground can be landed on, and gliders don't collide.
-- A bank of two steps or more is flown at 75 km/h, and so are a rival's last 400 m to a place that it
-  steers for. Any glider also slows while the place that it's heading for is over 115° off its nose.
-  A change of speed doesn't trade height.
+- A bank of two steps or more is flown at 75 km/h, and so are a rival's last 400 m to a place that
+  it steers for. Any glider also slows while the place that it's heading for is over 115° off its
+  nose. A change of speed doesn't trade height.
 - Thermals rise only from wheat and plowed fields, are ringed by sink, and end at the cloud base.
   None starts after 90 minutes. The wind is the same everywhere, all day.
 - Clouds can be seen from 7 km, gliders from 3 km and birds from 2 km, by player and rivals alike.
@@ -49,9 +51,11 @@
 - The altimeter isn't late. It reads in steps of 10 m, rounded down, so that it can't stand in for
   the gauge.
 - The range is for the cruising speed that the player has chosen.
-- The range is for still air, with no margin for sink, so a glide to its very edge may land short.
-- The range sets aside some 20 seconds of height for turning onto each leg.
-  Below 70 m nothing is marked, since a place close by can take more than a whole circle to reach.
+- The range sets aside some 20 seconds of height for turning onto each leg. On the last straight,
+  the Glide line sets aside just 20 m, and the hint, the misses and the blue of the bar and the
+  route follow it. The disk, the rivals and the best glide keep the usual height.
+- The last straight goes by the bank that the glider is in, and not by the one that's been set.
+- Below 70 m nothing is marked, since a place close by can take more than a whole circle to reach.
   The Glide line still counts that height, since it only has to get within 400 m of home.
 - A thermal is missed if it would have given 1.5 m/s at the player's height, both by itself and with
   the air around it, came within 900 m while the player was at least 250 m below the clouds, and was
@@ -76,9 +80,9 @@
 - A pilot's three times, as shown, add up to that pilot's clock, so each may be rounded either way.
   If the player and a rival got home, the gap to the fastest rival is split by those shown times.
 - The best glide is sought from each moment off tow when the clock reached a multiple of ten seconds
-  and some cruising speed would have made the Glide line say home. Each is flown through the real
-  air at the fastest such speed, as after Enter. The best is home soonest, to the quarter second,
-  and of equals it's the earliest.
+  and home was in range at some cruising speed, with the usual height for turning. Each is flown
+  through the real air at the fastest such speed, as after Enter. The best is home soonest, to the
+  quarter second, and of equals it's the earliest.
 - The best glide is advised if the player landed out, or if it saves ten seconds or more as shown.
   Otherwise there was little to gain or, after a landing with no such glide, no way home was found.
 - The player can take over at any moment of the replay that's off tow and before the flight's end.

@@ -37,6 +37,12 @@ and the replay keeps its pace up to 240 by 67.
   shows in blue how much of the course you can glide. Once that reaches H, more height is only
   worth what you can turn into speed.
 
+The Glide line says how much height you'd have left at home, at the speed that you've set. It sets
+some aside for turning onto each leg. On the last straight, when home is next, you're in less than a
+gentle bank and your track is within 10° of home, it sets aside just 20 m. **Sink can leave any
+glide short,** since the line, the bar, the route and the disk all count on air that neither rises
+nor sinks.
+
 ## This climb and the last
 Two lines under the gauge help you choose when to go. Each gives the height gained and the average
 rate, as in `+412 m  +2.9`, or a dash if there's nothing to show.
@@ -51,8 +57,8 @@ rate, as in `+412 m  +2.9`, or a dash if there's nothing to show.
   you and the fastest rival. It lists your climbs: ↑ and ↓ choose one, Enter shows it in the replay,
   and Esc goes back.
 - **The best glide** says when you should have gone for home, and how fast. It's found by gliding
-  on through the day's real air, from every ten seconds of your flight while home was in range. A ◆
-  marks it on the replay's height chart.
+  on through the day's real air, from every ten seconds of your flight while home was in range, with
+  height for a turn. A ◆ marks it on the replay's height chart.
 - **Practice.** In the replay, f hands you the controls, paused, at any moment between the tow and
   the end. To try the advice, press g and f, set the speed, and press Enter and p. Your real result
   stands, and r or n starts a real race again.
@@ -78,7 +84,9 @@ figures, words and pictures that it draws are only tested. No proof rules out a 
   moves to Last once its end is over ten seconds ago, or the flight is over. In flight, neither
   counts air that the gauge hasn't yet reported.
 - **The range's inputs.** The disk, the blue of the route and the bar, and the Glide line are all
-  worked out from the real wind, your chosen speed and the altimeter.
+  worked out from the real wind, your chosen speed and the altimeter. All but the disk also go by
+  whether you're on the last straight, and the rivals and the best glide never use its 20 m. Telling
+  when you're on it is only tested.
 - **The course.** A point counts just when it's the next one and the glider is in its zone, even
   as it touches down, but never on tow. Nobody is listed as home without the three points and the
   finish, in order. A flight that's over doesn't change.
@@ -94,12 +102,13 @@ figures, words and pictures that it draws are only tested. No proof rules out a 
 
 ## What's only tested
 - **The best glide.** It's compared with every glide that a player could have tried from the Glide
-  line, on two flights. Other tests read the advice off the screen, follow it by the keys, and get
-  home on the very tick.
+  line with its usual height for turning, on two flights. Other tests read the advice off the
+  screen, follow it by the keys, and get home on the very tick.
 - **That the gliding range can be flown.** The tests fly the real glider to within 20 m of places on
   its edge and all over its inside, from any height, in many winds and from many attitudes,
   including fast turns the wrong way. Places inside are flown to with the player's banks alone, too.
   Other tests read the range and the Glide line off the screen, and fly to see that they're true.
+  That includes the last straight, at any speed and out to its limits of bank and angle.
   All of those flights meet no sink. The bar is blue up to a point just when that point is in range.
 - **Finding the climbs:** what counts as one, where it starts and ends, and so how long you may
   level out in it. Also that Last agrees with the analysis after the race. At every tick of

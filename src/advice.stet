@@ -1,5 +1,6 @@
 // When the player should have gone for home, found by trying it through the day's real air.
 import ./flight { Flight }
+import ./glide { Glide }
 import ./glider { Airspeed, Controls, ticks_per_second }
 import ./helm { cruising_speeds }
 import ./sky { Sky }
@@ -30,6 +31,9 @@ fn judge(best: FinalGlide?, finish: Size?) -> Advice {
 
 // The glide that's home soonest, and of equals the earliest.
 fn best_glide(flight: Flight, sky: Sky) -> FinalGlide? {
+  // It sets aside the usual height for a turn, even on the last straight.
+  claim before Glide.spare_height(used, _, _) { not used.is_last_straight }
+
   speeds = cruising_speeds()
   var best: FinalGlide? = none
   for start in 0..flight.ticks() by ticks_between_tries {

@@ -4,6 +4,7 @@ import ./format
 import ./panel
 import ./play { Game, tick_at }
 import ./climbs
+import ./senses { Senses }
 
 // The results and the analysis both say it.
 fn check_advised(take game: Game, words: Str) {
@@ -41,11 +42,12 @@ test "ten seconds are worth saving, as the clock shows them" {
   expect judge(none, 439) == :little_to_gain
 }
 
+// As it would off the last straight, since the best glide always allows for a turn.
 fn glide_line_says_home(app: App) -> Bool {
   var frame = Frame.new((28, panel.instrument_rows))
   panel.draw_instruments(
     edit frame,
-    app.race.player_senses(0),
+    Senses { ..app.race.player_senses(0), is_on_last_straight: false },
     climbs.recent_climbs(app.race.player),
     app.helm,
   )

@@ -108,7 +108,7 @@ fn find_turns(flight: Flight) -> List<(Size, Size)> {
 
   var turns = List<(Size, Size)>()
   for tick in flight.tow_ticks() + 1..=flight.ticks() {
-    if flight.track[tick].glider.pull.abs() < glider.pull_of(1) { continue }
+    if not flight.track[tick].glider.is_banked() { continue }
     if edit turns.last() is some(turn) and tick - turn.1 <= longest_leveling {
       turn.1 = tick
     } else {

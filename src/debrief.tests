@@ -119,7 +119,7 @@ fn plain_misses(flight: Flight, sky: Sky, says_home: [Bool]) -> List<(Int, Vec)>
 
 // What the live Glide line says.
 fn says_home(flight: Flight, sky: Sky, cruise: glider.Airspeed) -> Bool {
-  flight.senses(sky, [], 0).spare_height(cruise) >= 0.0
+  flight.senses(sky, [], 0).shown_spare_height(cruise) >= 0.0
 }
 
 test "the misses are just those that the rule names, each where it was closest" {

@@ -1,7 +1,7 @@
 // One glider's race, from takeoff until it finishes or lands, with a record of every tick.
-import ./course { Course, Progress, zone_radius }
+import ./course { Course, Progress, point_count, zone_radius }
 import ./gauge { Gauge, average_ticks, lag_ticks }
-import ./geometry { Vec, distance, origin, whole }
+import ./geometry { Vec, along, distance, heading_of, origin, turn_between, whole }
 import ./glide { Glide }
 import ./glider { Air, Airspeed, Controls, Glider, tick_seconds, ticks_per_second, to_meters }
 import ./lookout { look_around }
@@ -151,11 +151,37 @@ pub fn Flight.distance_left(self) -> F64 { @progress.distance_left(@glider.posit
 
 fn altimeter(glider: Glider) -> F64 { F64(glider.height / 10_000 * 10) }
 
-// Whether the Glide line would have said home at a tick, with this cruising speed set.
+// Whether home was next at a tick, in less than a gentle bank, and within 10° of the track over the
+// ground.
+pub fn Flight.was_on_last_straight(self, tick: Size, wind: Vec) -> Bool {
+  fix = @track[tick]
+  (plane, home) = (fix.glider, point_count - 1)
+  if fix.reached != home or plane.is_banked() { return false }
+  velocity = along(plane.heading) * glider.meters_per_second(plane.airspeed) + wind
+  to_home = @progress.course.points[home] - plane.position
+  turn_between(heading_of(velocity), heading_of(to_home)).abs().to_degrees() <= 10.0
+}
+
+// Whether the Glide line said home at a tick.
+pub fn Flight.was_shown_home(self, tick: Size, wind: Vec) -> Bool {
+  fix = @track[tick]
+  is_last_straight = @was_on_last_straight(tick, wind)
+  @gets_home(fix, Glide {
+    wind,
+    airspeed: fix.glider.airspeed,
+    cruise: fix.cruise,
+    is_last_straight,
+  })
+}
+
+// Whether home was in range at a tick, at this cruising speed, with height set aside for each turn.
 pub fn Flight.had_home_in_range(self, tick: Size, wind: Vec, cruise: Airspeed) -> Bool {
   fix = @track[tick]
+  @gets_home(fix, Glide { wind, airspeed: fix.glider.airspeed, cruise })
+}
+
+fn Flight.gets_home(self, fix: Fix, glide: Glide) -> Bool {
   legs = @progress.course.legs_from(fix.glider.position, fix.reached)
-  glide = Glide { wind, airspeed: fix.glider.airspeed, cruise }
   glide.spare_height(legs, altimeter(fix.glider)) >= 0.0
 }
 
@@ -217,6 +243,7 @@ pub spec fn Flight.may_know(self, sky: Sky, senses: Senses) -> Bool {
     and senses.airspeed == @glider.airspeed
     and senses.stage == @glider.stage
     and identical(senses.progress, @progress)
+    and senses.is_on_last_straight == @was_on_last_straight(now, sky.wind)
     and identical(senses.wind, sky.wind)
     and identical(senses.cloud_base, sky.cloud_base)
 }
@@ -238,6 +265,7 @@ pub fn Flight.senses(self, sky: Sky, circling: [Circler], trail_ticks: Size) -> 
     average: to_meters(@gauge.average()),
     trail: @trail(@ticks(), trail_ticks),
     progress: @progress,
+    is_on_last_straight: @was_on_last_straight(@ticks(), sky.wind),
     wind: sky.wind,
     cloud_base: sky.cloud_base,
     signs: look_around(sky, @glider.position, time, circling),

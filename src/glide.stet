@@ -5,8 +5,16 @@ import ./glider { Airspeed, meters_per_second, sink_rate, to_meters }
 // Any lower, there may not be room to slow down and come round to a place that's close by.
 const lowest_height = 70.0
 
+// With no turn to make, this is enough to straighten up and to slow down, from any speed.
+const last_straight_reserve = 20.0
+
 // A glide that starts at `airspeed`, and settles at `cruise`.
-pub data Glide { wind: Vec, airspeed: Airspeed, cruise: Airspeed }
+pub data Glide {
+  wind: Vec,
+  airspeed: Airspeed,
+  cruise: Airspeed,
+  is_last_straight: Bool = false,  // for a glide that only goes on to home, and so not for a range
+}
 
 // The places in reach make a disk, which the wind pushes off center.
 pub data Range { center: Vec, radius: F64 }
@@ -45,6 +53,7 @@ fn Glide.sink(self) -> F64 { to_meters(sink_rate(@cruise)) }
 
 // The height that's set aside for turning onto a leg, and on the first for slowing down too.
 fn Glide.reserve(self, leg_index: Int) -> F64 {
+  if @is_last_straight { return last_straight_reserve }
   entry_speed = if leg_index == 0 { max(@airspeed, @cruise) } else { @cruise }
   turn_seconds = 21.0
   turn_seconds * (to_meters(sink_rate(entry_speed)) + @sink()) / 2.0

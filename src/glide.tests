@@ -317,3 +317,31 @@ test "the range and the Glide line hold at every speed, from a hard turn the wro
     }
   }
 }
+
+// The worst start is rolling away from a home that's already 10° off, at a speed that isn't the
+// cruising speed.
+test "20 m is enough on the last straight, at every speed and in every wind" {
+  set_time_limit(120s)
+  (speed, cruise): (Airspeed, Airspeed) = (each(75, 110, 160), 10 * each(8..=16))
+  for wind_heading in 0..360 by 45 {
+    situation = Situation {
+      heading: 0,
+      height: 1500,
+      bank: 0,
+      speed,
+      cruise,
+      wind_heading,
+      wind_speed: 45,
+      swerve: 3,
+    }
+
+    (plane, glide) = (situation.glider(), Glide { ..situation.glide(), is_last_straight: true })
+    track = heading_of(along(plane.heading) * meters_per_second(plane.airspeed) + glide.wind)
+    for degrees in [-10.0, 10.0] {
+      direction = along(track + degrees.to_radians())
+      for gap in [401.0, 450.0, 600.0, 900.0, 9000.0] {
+        expect shortfall(plane, plane.position + direction * gap, glide) <= 0.0
+      }
+    }
+  }
+}

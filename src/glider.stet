@@ -100,6 +100,9 @@ pub fn meters_per_second(airspeed: Airspeed) -> F64 { F64(airspeed) / 3.6 }
 
 pub fn to_meters(millimeters: Int) -> F64 { F64(millimeters) / 1000.0 }
 
+// In a gentle bank, or more.
+pub fn Glider.is_banked(self) -> Bool { @pull.abs() >= pull_of(1) }
+
 pub fn Glider.is_turning_hard(self) -> Bool { @stage is :free and @pull.abs() > pull_of(1) }
 
 pub table pull_of(bank: Bank) -> Pull {

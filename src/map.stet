@@ -115,7 +115,7 @@ pub fn draw_birds(edit picture: Picture, flock: Circler, time: F64) {
 fn draw_route(edit picture: Picture, senses: Senses, cruise: Airspeed) {
   legs = senses.progress.legs_from(senses.position)
   var from = senses.position
-  var glide_left = senses.glide(cruise).distance_along(legs, senses.altimeter)
+  var glide_left = senses.shown_glide(cruise).distance_along(legs, senses.altimeter)
   for leg in legs {
     covered = glide_left.clamp(0.0, leg.length())
     glide_end = from + leg.normalize_or_zero() * covered

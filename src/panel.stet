@@ -98,7 +98,7 @@ fn steering(senses: Senses, helm: Helm) -> List<Run> {
 }
 
 fn final_glide(senses: Senses, helm: Helm) -> Run {
-  spare = whole((senses.spare_height(helm.cruise) / 10.0).floor()) * 10
+  spare = whole((senses.shown_spare_height(helm.cruise) / 10.0).floor()) * 10
   if spare >= 0 {
     run("home, {spare} m spare", range_color, true)
   } else {
@@ -111,7 +111,7 @@ fn final_glide(senses: Senses, helm: Helm) -> Run {
 pub fn course_bar(senses: Senses, helm: Helm, columns: Int) -> List<Run> {
   (route, reached) = (senses.progress.course, senses.progress.reached)
   legs = senses.progress.legs_from(senses.position)
-  in_range = senses.glide(helm.cruise).distance_along(legs, senses.altimeter)
+  in_range = senses.shown_glide(helm.cruise).distance_along(legs, senses.altimeter)
   var bar = List<Run>(), along = 0.0, to_point = 0.0
   for index, whole_leg in course.Progress.new(route).legs_from(origin) {
     along += whole_leg.length()
@@ -191,7 +191,7 @@ pub fn advice(senses: Senses, helm: Helm) -> Text {
   }
 
   is_circling = (helm.bank else 0).abs() >= 2
-  if senses.spare_height(helm.cruise) >= 0.0 {
+  if senses.shown_spare_height(helm.cruise) >= 0.0 {
     "Home is in range. Enter goes for it, and ↑ trades spare height for speed."
   } else if is_circling and senses.altimeter > senses.cloud_base - 120.0 {
     "The lift ends at the clouds. Enter heads on."

@@ -2,6 +2,7 @@
 // number from which one could be made. Heights are in meters, and rates in meters a second.
 import math { pi }
 import ./geometry { Vec, along, distance, origin }
+import ./glide { Glide }
 import ./glider { Airspeed, Bank, Controls, sink_rate, to_meters, tow_climb }
 import ./senses { Senses }
 
@@ -31,6 +32,9 @@ pub type Pilot { rival: Rival, plan: Plan = :cruising, tried: List<Tried> = [] }
 pub fn Pilot.new(rival: Rival) -> Pilot { Pilot { rival } }
 
 pub fn Pilot.decide(edit self, senses: Senses) -> Controls uses nothing {
+  // Rivals set aside the usual height for a turn, even on the last straight.
+  claim before Glide.spare_height(used, _, _) { not used.is_last_straight }
+
   if senses.stage is :towed {
     @plan = :settling(senses.time)
     return Controls { release: @wants_release(senses) }

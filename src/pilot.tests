@@ -17,6 +17,7 @@ fn cruising(gauge: F64, signs: Signs = Signs {}) -> Senses {
     average: gauge,
     trail: [],
     progress: Progress.new(square),
+    is_on_last_straight: false,
     wind: vec(3.0, 0.0),
     cloud_base: 1300.0,
     signs,

@@ -115,6 +115,7 @@ fn plain_senses(race: Race, own: Flight, others: [Flight]) -> Senses {
     average: F64(gain(own, late - 96, late) * 4 / 96) / 1000.0,
     trail: marks,
     progress: own.progress,
+    is_on_last_straight: false,  // Rivals take no notice of it.
     wind: sky.wind,
     cloud_base: sky.cloud_base,
     signs: signs.Signs {

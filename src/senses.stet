@@ -33,11 +33,13 @@ pub data Senses {
   average: F64,
   trail: List<Mark>,  // oldest first
   progress: Progress,
+  is_on_last_straight: Bool,
   wind: Vec,
   cloud_base: F64,
   signs: Signs,
 }
 
+// This always sets aside height for a turn, as the disk and the rivals do.
 pub fn Senses.glide(self, cruise: Airspeed) -> Glide {
   Glide { wind: @wind, airspeed: @airspeed, cruise }
 }
@@ -45,4 +47,14 @@ pub fn Senses.glide(self, cruise: Airspeed) -> Glide {
 // The height to spare at the finish, after gliding round every point that's left.
 pub fn Senses.spare_height(self, cruise: Airspeed) -> F64 {
   @glide(cruise).spare_height(@progress.legs_from(@position), @altimeter)
+}
+
+// The glide that the player is shown along the course, on the Glide line, the bar and the route.
+pub fn Senses.shown_glide(self, cruise: Airspeed) -> Glide {
+  Glide { ..@glide(cruise), is_last_straight: @is_on_last_straight }
+}
+
+// The height to spare that the Glide line gives, before it's rounded.
+pub fn Senses.shown_spare_height(self, cruise: Airspeed) -> F64 {
+  @shown_glide(cruise).spare_height(@progress.legs_from(@position), @altimeter)
 }

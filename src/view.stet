@@ -105,12 +105,15 @@ fn cockpit(app: App) {
     identical(range, glide.range(plane.position, known.altimeter))
   }
 
+  // Along the course, and never for the disk, it also matters whether this is the last straight.
+  spec is_last_straight = app.race.player.was_on_last_straight(app.race.player.ticks(), glide.wind)
+  spec shown = Glide { ..glide, is_last_straight }
   claim before Glide.spare_height(used, legs, height) {
-    identical(used, glide) and identical(legs, legs_left) and identical(height, known.altimeter)
+    identical(used, shown) and identical(legs, legs_left) and identical(height, known.altimeter)
   }
 
   claim before Glide.distance_along(used, legs, height) {
-    identical(used, glide) and identical(legs, legs_left) and identical(height, known.altimeter)
+    identical(used, shown) and identical(legs, legs_left) and identical(height, known.altimeter)
   }
 
   senses = app.race.player_senses(map.trail_ticks)
