@@ -309,3 +309,19 @@ test "a thermal is missed on the final glide only if home is out of range at the
   expect misses_in(play.short_on_day_48()).size == 4
   expect misses_in(play.home_on_day_48()).map(miss => format.clock(miss.tick)) == ["5:09", "6:17"]
 }
+
+test "a thermal isn't missed from the middle of a better climb" {
+  var game = play.flown(8518, [("6:00", " "), ("9:42", " "), ("12:10", "\r")])
+  expect game.shows("1 You home in 19:14") and game.shows("at +3.5 m/s.")
+  expect misses_in(game).map(miss => format.clock(miss.tick)) == ["4:26", "4:56", "8:49"]
+  expect game.shows("You passed 3 good thermals")
+  game.press("\r")
+  expect game.screen().lines()[0].count("▾") == 3
+}
+
+test "a thermal is still missed from a worse climb" {
+  game =
+    play.flown(109, [("4:00", " "), ("6:32", " "), ("8:00", " "), ("8:12", " "), ("10:30", "\r")])
+  expect misses_in(game)
+    .any(miss => format.clock(miss.tick) == "10:23" and format.rate(miss.climb) == "+1.9")
+}

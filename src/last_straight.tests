@@ -39,7 +39,7 @@ test "on the last straight, a glide that's sure to get home is said to" {
   expect game.shows("1 You home in 19:03")
   expect game.shows("go at 15:20 at 130 km/h, home in 18:52")
   misses = game.app.replay?.debrief.misses else panic("the flight is over")
-  expect misses.map(miss => format.clock(miss.tick)) == ["4:26", "4:56", "8:49", "11:46"]
+  expect misses.map(miss => format.clock(miss.tick)) == ["4:26", "4:56", "8:49"]
 }
 
 test "circling with home next sets aside the usual height" {
