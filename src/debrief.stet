@@ -34,6 +34,11 @@ pub data Debrief {
 data Encounter { seconds_circled: Int = 0, closest: Miss? = none }
 
 pub fn Debrief.of(flight: Flight, sky: Sky) -> Debrief {
+  // Nobody is blamed for passing a thermal while in a climb that was at least as good.
+  claim every miss in result.misses, climb in result.climbs {
+    not (climb.first <= miss.tick <= climb.last and climb.rate() >= miss.climb)
+  }
+
   climbs = find_climbs(flight)
   Debrief {
     release_height: flight.release_height(),

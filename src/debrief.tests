@@ -94,7 +94,7 @@ fn plain_misses(flight: Flight, sky: Sky, says_home: [Bool]) -> List<(Int, Vec)>
   }
 
   for thermal in thermals {
-    var seconds_circled = 0, passes = List<(F64, Int, Vec)>()
+    var seconds_circled = 0, passes = List<(F64, Int, Vec, F64)>()
     for tick in 0..=flight.ticks() by 4 {
       plane = flight.track[tick].glider
       height = F64(plane.height) / 1000.0
@@ -107,14 +107,25 @@ fn plain_misses(flight: Flight, sky: Sky, says_home: [Bool]) -> List<(Int, Vec)>
       if alone < 1.5 or says_home[tick / 4] { continue }
       climb = real_climb(sky, core.center, plane, tick)
       is_tug_as_good = plane.stage is :towed and (900.0 - height) / 160.0 >= climb
-      if climb >= 1.5 and not is_tug_as_good { passes.push((gap, tick, core.center)) }
+      if climb >= 1.5 and not is_tug_as_good { passes.push((gap, tick, core.center, climb)) }
     }
 
-    (_, tick, center) = passes.min_by(pass => pass.0) else continue
+    (_, tick, center, offered) = passes.min_by(pass => pass.0) else continue
+    if plain_rate_at(flight, tick) is some(rate) and rate >= offered { continue }
     if seconds_circled < 30 { misses.push((tick, center)) }
   }
 
   misses
+}
+
+// The average rate of the climb that a tick is in, if it's in one.
+fn plain_rate_at(flight: Flight, tick: Int) -> F64? {
+  if not plain_is_circling(flight, tick) { return none }
+  var first = tick, last = tick
+  while next_banked(flight, first, -1) is some(earlier) { first = earlier }
+  while next_banked(flight, last, 1) is some(later) { last = later }
+  gain = flight.track[last].glider.height - flight.track[first - 1].glider.height
+  F64(gain * 4) / 1000.0 / F64(last - first + 1)
 }
 
 // What the live Glide line says.
@@ -124,7 +135,9 @@ fn says_home(flight: Flight, sky: Sky, cruise: glider.Airspeed) -> Bool {
 
 test "the misses are just those that the rule names, each where it was closest" {
   set_time_limit(120s)
-  var race = Race.new(each(1..=3))
+
+  // On day 45, rivals pass one thermal in a better climb, and another in a worse one.
+  var race = Race.new(each(1, 2, 3, 45))
 
   // The player tows for 150 seconds, and then glides straight on.
   var said: List<List<Bool>> = List.filled(4, [false])
