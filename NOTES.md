@@ -62,6 +62,8 @@
   circled in for less than 30 seconds. A moment doesn't count toward a miss if the Glide line said
   home at the speed then set, or if the player was on tow and the tug's own rate of climb was as
   good as the thermal's. Circling at such a moment still counts as using the thermal.
+- A miss's moment is its closest pass. If that falls in one of the player's climbs whose average
+  rate, before rounding, is at least the thermal's, the miss is dropped, and not moved.
 - In the panel, the results, the replay and the analysis, circling is any turn off tow that goes all
   the way round, however gently, and it includes under 10 seconds at a time of leveling out. Rivals
   have no such hindsight, and take any glider in more than a gentle bank to be circling.

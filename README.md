@@ -92,6 +92,8 @@ figures, words and pictures that it draws are only tested. No proof rules out a 
   finish, in order. A flight that's over doesn't change.
 - **The replay.** Each tick of a flight is recorded as it was flown, and never changed. The lift is
   worked out from the race's own air, at the replay's moment and your height then.
+- **A miss** is never put at a moment of one of your climbs whose average rate is at least the
+  thermal's. Finding the misses and the climbs is only tested.
 - **Taking over** is refused just on tow and at the flight's end. Otherwise it brings back the whole
   race, rivals and air included, as it was at that moment. From there, as from takeoff, the race
   depends only on the day and on how your controls have been set.

@@ -27,6 +27,8 @@ spec fn Climb.has_heights_of(self, track: [Fix]) -> Bool {
     and identical(@height_out, F64(track[@last].glider.height) / 1000.0)
 }
 
+pub fn Climb.has(self, tick: Int) -> Bool { @first <= tick <= @last }
+
 pub fn Climb.ticks(self) -> Int { @last + 1 - @first }
 
 pub fn Climb.gain(self) -> F64 { @height_out - @height_in }

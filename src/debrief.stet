@@ -42,7 +42,7 @@ pub fn Debrief.of(flight: Flight, sky: Sky) -> Debrief {
   climbs = find_climbs(flight)
   Debrief {
     release_height: flight.release_height(),
-    misses: find_misses(flight, sky, climbs),
+    misses: find_misses(flight, sky, climbs).filter(miss => not was_climbing_as_well(miss, climbs)),
     climbs,
     advice: Advice.of(flight, sky),
   }
@@ -54,7 +54,7 @@ fn find_misses(flight: Flight, sky: Sky, climbs: [Climb]) -> List<Miss> {
   for tick in 0..=flight.ticks() by ticks_per_second {
     plane = flight.track[tick].glider
     height = to_meters(plane.height)
-    is_circling = climbs.any(climb => climb.first <= tick <= climb.last)
+    is_circling = climbs.any(climb => climb.has(tick))
     for thermal in sky.thermals_near(plane.position, nearby, height, seconds_at(tick)) {
       core = sky.core_of(thermal, height, seconds_at(tick))
       gap = distance(plane.position, core.center)
@@ -85,6 +85,11 @@ fn was_right_to_pass(flight: Flight, tick: Size, wind: Vec, climb: F64) -> Bool 
   fix = flight.track[tick]
   flight.was_shown_home(tick, wind)
     or (fix.glider.stage is :towed and to_meters(glider.tow_climb(fix.glider.height)) >= climb)
+}
+
+// This is asked of the closest pass alone, so that the miss doesn't just move to another moment.
+fn was_climbing_as_well(miss: Miss, climbs: [Climb]) -> Bool {
+  climbs.any(climb => climb.has(miss.tick) and climb.rate() >= miss.climb)
 }
 
 // The average rate of climb round a circle about this place.
