@@ -1,5 +1,5 @@
 import ./geometry { vec }
-import ./play { Game, Press, down }
+import ./play { Game, Press, down, left }
 import ./screens { gliding, screen_of, text_of }
 
 test "the needle and the figure both show the late gauge" {
@@ -163,6 +163,41 @@ test "leveling for five seconds doesn't end a climb" {
   expect game.climbs_at("9:00").1 == "-"
   game.fly([("10:30", "\r")])
   expect game.climbs_at("11:00") == ("-", "+644 m  +2.6")
+}
+
+test "leveling from a gentle turn for up to ten seconds doesn't end a climb" {
+  (ticks, figures) = each((38, "+382 m  +1.6"), (40, "+354 m  +1.5"))
+  var game = play.start(109)
+  game.fly([("4:00", " "), ("6:32", " "), ("7:55", left), ("8:00", left)])
+  game.skip(ticks)
+  game.press(" ")
+  (this, last) = game.climbs_at("8:15")
+  expect this != "-" and last == "-"
+  game.fly([("10:30", "\r")])
+  expect game.climbs_at("11:00") == ("-", figures)
+  game.fly_out([])
+  game.press("a")
+  expect game.shows("Your climbs 1 of 1") and game.shows("▶ 6:32")
+}
+
+test "leveling from a circle for exactly ten seconds doesn't end a climb" {
+  var game = play.start(109)
+  game.fly([("4:00", " "), ("6:32", " "), ("8:00", " "), ("8:10", " "), ("10:30", "\r")])
+  expect game.climbs_at("11:00") == ("-", "+150 m  +0.6")
+  game.fly_out([])
+  game.press("a")
+  expect game.shows("Your climbs 1 of 1") and game.shows("▶ 6:32")
+}
+
+test "leveling for twelve seconds ends a climb" {
+  var game = play.start(109)
+  game.fly([("4:00", " "), ("6:32", " "), ("8:00", " "), ("8:12", " ")])
+  expect game.climbs_at("8:12") == ("-", "+333 m  +3.8")
+  game.fly([("10:30", "\r")])
+  expect game.climbs_at("11:00") == ("-", "-253 m  -1.8")
+  game.fly_out([])
+  game.press("a")
+  expect game.shows("Your climbs 1 of 2")
 }
 
 test "leveling for fifteen seconds makes two climbs, and one that lost height has minus figures" {
