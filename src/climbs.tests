@@ -123,3 +123,61 @@ test "landing in a circle ends the climb, at the ground" {
   recent = recent_climbs(flown(1, 100, spells))
   expect recent.current is none and recent.previous?.height_out == 0.0
 }
+
+type Steps = Int where 1 <= it <= 3
+type Held = Int where 1 <= it <= 12
+type ShortTicks = Int where 0 <= it <= 40
+type LongTicks = Int where 48 <= it <= 80
+
+// A bank that's set for a moment. The glider may not have time to roll into it.
+data Lean { is_left: Bool, steps: Steps, ticks: Held }
+
+fn Lean.spell(self) -> Spell {
+  (if @is_left { -@steps } else { @steps }, u8(@ticks))
+}
+
+// The tow lasts 1,000 ticks, and the glider takes two more to roll in from the tug's turn.
+const circling_from = 1002
+
+// Circles, and flies each spell in the same climb. Then it levels for `long_ticks`, which has to
+// end the climb, but not in its first ten seconds. All of this goes by the controls alone.
+fn check_leveling(spells: [Spell], long_ticks: LongTicks, after: Bank) {
+  sky = Sky.new(1)
+  circle: List<Spell> = [(2, 100)]
+  ending: List<Spell> = [(0, u8(long_ticks)), (after, 255)]
+  leveled_at = 1100 + spells.sum(spell => Int(spell.1))
+  var flight = Flight.new(Course.new(1), 0.0)
+  for controls in controls_for(1000, circle + spells + ending) {
+    flight.advance(sky, controls)
+    if 1100 <= flight.ticks() <= leveled_at + 40 {
+      recent = recent_climbs(flight)
+      expect recent.current?.first == circling_from and recent.previous is none
+    } else if flight.ticks() == leveled_at + 48 {
+      recent = recent_climbs(flight)
+      expect recent.current is none and recent.previous?.first == circling_from
+    }
+  }
+
+  [first, second] = find_climbs(flight) else panic("there should be two climbs")
+  expect first.first == circling_from and second.first > leveled_at + long_ticks
+}
+
+test "ten seconds of leveling never end a climb, and twelve always do, between any two banks" {
+  set_time_limit(120s)
+  (before, after): (Bank, Bank) = (each(-3, -2, -1, 1, 2, 3), each(-3, -2, -1, 1, 2, 3))
+  check_leveling([(before, 20), (0, 40), (after, 20), (before, 20)], 48, after)
+}
+
+test "only a long leveling ends a climb, in any run of banks and levelings" (
+  steps: List<(ShortTicks, Lean)>,
+  long_ticks: LongTicks,
+) {
+  set_time_limit(120s)
+  var spells = List<Spell>()
+  for (ticks, lean) in steps.first_items(6) { spells.extend([(0, u8(ticks)), lean.spell()]) }
+  check_leveling(spells, long_ticks, 2)
+}
+
+test "the ten seconds start again at a bank that's only set for a moment" {
+  check_leveling([(0, 40), (2, 1), (0, 40), (2, 20), (-1, 7), (0, 40), (2, 20)], 48, 2)
+}
