@@ -1,13 +1,7 @@
 # Notes
 
 ## Open questions
-- Should This count right up to the moment? The ticket asks for the height gained "so far", but to
-  the meter that would give away the air before the gauge does, against rule 3. So its figures are
-  as late as the gauge, by 2½ seconds.
-- Should leveling out for exactly ten seconds end a climb? The ticket says that it doesn't, but also
-  that a climb is what the analysis lists, and that the analysis doesn't change. There it does: on
-  day 109, Space at 8:00 and 8:09 is one climb, and at 8:00 and 8:10 is two. The panel agrees with
-  the analysis. A quarter second more would mend both together.
+None.
 
 ## Rules that must always hold
 1. Only I decide when to drop my towline, and I never get it back.
@@ -65,7 +59,7 @@
 - A miss's moment is its closest pass. If that falls in one of the player's climbs whose average
   rate, before rounding, is at least the thermal's, the miss is dropped, and not moved.
 - In the panel, the results, the replay and the analysis, circling is any turn off tow that goes all
-  the way round, however gently, and it includes under 10 seconds at a time of leveling out. Rivals
+  the way round, however gently, and it includes short spells of leveling out. Rivals
   have no such hindsight, and take any glider in more than a gentle bank to be circling.
 - When the player's flight ends, the rivals' are flown out at once, so the results are final.
 - In the analysis, a climb is one spell of circling, even one that lost height, and all other time
@@ -75,8 +69,10 @@
   gain to the meter and the average rate to a tenth, in the gauge's colors, or else a dash.
 - This's figures are as late as the gauge. They wait while the wings are level, and take in that
   stretch only if the circling goes on.
-- A climb is over, and moves to Last, after more than 10 seconds of straight flight, or when the
-  flight ends.
+- Leveling for up to and including 10 seconds, from key to key, never ends a climb, and 12 seconds
+  always does. In between, it ends once the glider has been in less than a gentle bank for 10¾
+  seconds. Setting a bank starts that count again, however briefly it's held.
+- A climb moves to Last when it ends, or when the flight does.
 - A loss has a minus, but a figure that rounds to nothing has a plus, as it does in the analysis.
 - Both lines are as they were at the moment of taking over, and have a dash after r or n.
 - A pilot's three times, as shown, add up to that pilot's clock, so each may be rounded either way.

@@ -48,9 +48,13 @@ Two lines under the gauge help you choose when to go. Each gives the height gain
 rate, as in `+412 m  +2.9`, or a dash if there's nothing to show.
 - **This** is the climb that you're in. It appears once your turn has gone all the way round, and
   counts from where that turn began. Its figures are as late as the gauge. They wait while you level
-  out, and catch up if you circle again within ten seconds.
-- **Last** is your latest climb that's over, as the analysis will list it. A climb moves there once
-  you've flown straight for more than ten seconds, and stays until the next one is over.
+  out, and catch up if the climb goes on.
+- **Last** is your latest climb that's over, as the analysis will list it. It stays until the next
+  one is over.
+
+Leveling for up to and including ten seconds never ends a climb, counted from the key that levels
+you to the key that banks you again. Twelve seconds or more always does, and in between it depends
+on the bank. The results, the replay and the analysis go by the same limits.
 
 ## After the race
 - **The analysis** splits each pilot's time into tow, climbing and gliding, and so the gap between
@@ -81,8 +85,9 @@ figures, words and pictures that it draws are only tested. No proof rules out a 
   The cockpit never works out the lift at a place, and the replay opens only once every flight is
   over.
 - **This and Last** are the latest of the climbs found so far, with their real heights. A climb
-  moves to Last once its end is over ten seconds ago, or the flight is over. In flight, neither
-  counts air that the gauge hasn't yet reported.
+  moves to Last once you've flown straight for over 10½ seconds at a stretch, or the flight is over.
+  In flight, neither counts air that the gauge hasn't yet reported. What counts as straight is only
+  tested.
 - **The range's inputs.** The disk, the blue of the route and the bar, and the Glide line are all
   worked out from the real wind, your chosen speed and the altimeter. All but the disk also go by
   whether you're on the last straight, and the rivals and the best glide never use its 20 m. Telling
@@ -113,8 +118,9 @@ figures, words and pictures that it draws are only tested. No proof rules out a 
   That includes the last straight, at any speed and out to its limits of bank and angle.
   All of those flights meet no sink. The bar is blue up to a point just when that point is in range.
 - **Finding the climbs:** what counts as one, where it starts and ends, and so how long you may
-  level out in it. Also that Last agrees with the analysis after the race. At every tick of
-  generated flights, both lines' climbs are compared with those that are listed at the end.
+  level out in it. Ten and twelve seconds are tried between every two banks. Also that Last agrees
+  with the analysis after the race. At every tick of generated flights, both lines' climbs are
+  compared with those that are listed at the end.
 - **That nothing hidden shows.** The live screen is the same whatever the air of the last ten ticks
   was, apart from the altimeter. The map is the same with or without a rival who's out of sight.
 - **That all in sight is reported and drawn,** that what's reported is really there, and that a

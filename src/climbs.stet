@@ -5,8 +5,12 @@ import ./gauge { lag_ticks }
 import ./geometry { turn_between }
 import ./glider { ticks_per_second, to_meters }
 
-// A pilot may level out for this many ticks, to move the circle, and still be circling.
-const longest_leveling = 10 * ticks_per_second
+// From wings level, the glider is still short of a gentle bank for this many ticks after the key.
+const roll_in_ticks = 2
+
+// A pilot may fly straight for this many ticks, to move the circle, and still be circling. Even a
+// steep turn rolls out in five, so twelve seconds from key to key are always too long.
+const longest_leveling = 10 * ticks_per_second + roll_in_ticks
 
 // It covers the ticks from `first` to `last`, and its heights are in meters.
 pub data Climb { first: Size, last: Size, height_in: F64, height_out: F64 }
@@ -76,9 +80,11 @@ pub fn recent_climbs(flight: Flight) -> RecentClimbs {
       and climb.has_heights_of(flight.track)
   }
 
-  // A climb goes on through ten seconds with no bank, or until the flight ends.
+  // A climb goes on until the flight ends, or has been straight for over 10½ seconds at a stretch.
   claim (result.current is not none)
-    == (listed.last() is some(climb) and flight.ticks() <= climb.last + 40 and not flight.is_over())
+    == (listed.last() is some(climb)
+      and not has_long_straight(flight.track, climb.last + 1, flight.ticks())
+      and not flight.is_over())
 
   // In flight, neither runs on into air that the gauge hasn't reported.
   claim if result.current is some(climb) { climb.last <= flight.ticks() - 10 }
@@ -88,7 +94,7 @@ pub fn recent_climbs(flight: Flight) -> RecentClimbs {
 
   climbs = find_climbs(flight)
   latest = climbs.last() else return RecentClimbs { current: none, previous: none }
-  if flight.is_over() or flight.ticks() - latest.last > longest_leveling {
+  if flight.is_over() or has_long_straight(flight.track, latest.last + 1, flight.ticks()) {
     return RecentClimbs { current: none, previous: latest }
   }
 
@@ -111,7 +117,7 @@ fn find_turns(flight: Flight) -> List<(Size, Size)> {
   var turns = List<(Size, Size)>()
   for tick in flight.tow_ticks() + 1..=flight.ticks() {
     if not flight.track[tick].glider.is_banked() { continue }
-    if edit turns.last() is some(turn) and tick - turn.1 <= longest_leveling {
+    if edit turns.last() is some(turn) and not has_long_straight(flight.track, turn.1 + 1, tick) {
       turn.1 = tick
     } else {
       turns.push((tick, tick))
@@ -119,6 +125,35 @@ fn find_turns(flight: Flight) -> List<(Size, Size)> {
   }
 
   turns
+}
+
+// A bank that's set counts from when the glider would have rolled into it, even if it's taken off
+// before then.
+fn is_straight(track: [Fix], tick: Size) -> Bool {
+  not track[tick].glider.is_banked()
+    and track[tick - roll_in_ticks].controls.steering is :bank(0) | :toward(_)
+}
+
+// Whether the ticks from `first` to `last` have a straight stretch that's too long for one turn.
+fn has_long_straight(track: [Fix], first: Size, last: Size) -> Bool {
+  claim result == any end in first + 43..=last + 1 {
+    every at in end - 43..end { is_straight(track, at) }
+  }
+
+  var ticks = 0
+  for tick in first..last + 1 {
+    invariant 0 <= ticks <= min(tick - first, 42)
+    invariant every at in tick - ticks..tick { is_straight(track, at) }
+    invariant ticks == tick - first or not is_straight(track, tick - ticks - 1)
+    invariant not any end in first + 43..=tick {
+      every at in end - 43..end { is_straight(track, at) }
+    }
+
+    ticks = if is_straight(track, tick) { ticks + 1 } else { 0 }
+    if ticks > longest_leveling { return true }
+  }
+
+  false
 }
 
 // Circles to the left and then to the right don't cancel out.

@@ -68,11 +68,26 @@ fn round_at(flight: Flight, climb: Climb) -> Int {
   panic("a climb goes all the way round")
 }
 
+// The first tick by which the glider has had no bank for 43 ticks since a climb. One that was set
+// counts two ticks later.
+fn over_at(flight: Flight, climb: Climb) -> Int {
+  var busy_at = climb.last
+  for tick in climb.last + 1..=flight.ticks() {
+    if flight.track[tick - 2].controls.steering != :bank(0) or is_banked(flight, tick) {
+      busy_at = tick
+    }
+
+    if tick == busy_at + 43 { break }
+  }
+
+  busy_at + 43
+}
+
 // The ticket's rule for one moment, in hindsight, from the climbs that the analysis lists.
 fn plain_recent(flight: Flight, listed: [Climb], now: Int) -> RecentClimbs {
   var recent = RecentClimbs { current: none, previous: none }
   for climb in listed {
-    if now > climb.last + 40 or (now == flight.ticks() and flight.is_over()) {
+    if now >= over_at(flight, climb) or (now == flight.ticks() and flight.is_over()) {
       recent.previous = climb
     } else if now >= climb.first and now >= round_at(flight, climb) {
       var last = now
@@ -109,8 +124,8 @@ test "at every tick, the recent climbs are those that the analysis will list" (
 }
 
 test "leveling for about ten seconds ends a climb just when it does in the analysis" {
-  ticks: u8 = each(38, 39, 40, 41, 42)
-  expect check_recent(1, 400, [(2, 100), (0, ticks), (2, 100)]) == if ticks < 40 { 1 } else { 2 }
+  ticks: u8 = each(38, 39, 40, 41, 42, 43, 48)
+  expect check_recent(1, 400, [(2, 100), (0, ticks), (2, 100)]) == if ticks < 43 { 1 } else { 2 }
 }
 
 test "a turn that never goes round leaves the climb before it as the latest" {
@@ -180,4 +195,13 @@ test "only a long leveling ends a climb, in any run of banks and levelings" (
 
 test "the ten seconds start again at a bank that's only set for a moment" {
   check_leveling([(0, 40), (2, 1), (0, 40), (2, 20), (-1, 7), (0, 40), (2, 20)], 48, 2)
+}
+
+test "ten seconds of leveling don't end a climb if it's Enter that banks again" {
+  sky = Sky.new(1)
+  var flight = Flight.new(Course.new(1), 0.0)
+  for controls in controls_for(1000, [(2, 100), (1, 20)])[..1160] { flight.advance(sky, controls) }
+  abeam = flight.glider.position + geometry.along(flight.glider.heading + 1.5) * 5000.0
+  for _ in 0..10 { flight.advance(sky, Controls { steering: :toward(abeam) }) }
+  expect find_climbs(flight).map(climb => climb.last) == [1170]
 }

@@ -54,7 +54,7 @@ test "a thermal that was climbed in isn't missed" {
 fn plain_is_circling(flight: Flight, tick: Int) -> Bool {
   before = next_banked(flight, tick + 1, -1) else return false
   after = next_banked(flight, tick - 1, 1) else return false
-  if after - before > 40 { return false }
+  if after != before and next_banked(flight, before, 1) != after { return false }
   var first = before, last = after
   while next_banked(flight, first, -1) is some(earlier) { first = earlier }
   while next_banked(flight, last, 1) is some(later) { last = later }
@@ -68,11 +68,18 @@ fn plain_is_circling(flight: Flight, tick: Int) -> Bool {
   headings[last - first] - headings[0] >= 360.0
 }
 
-// The nearest tick with a bank off tow, within ten seconds in this direction.
+// The nearest tick with a bank off tow in this direction, unless 43 ticks in a row come first in
+// which none was even set. One that was set counts two ticks later.
 fn next_banked(flight: Flight, from: Int, direction: Int) -> Int? {
-  for ticks in 1..=40 {
-    plane = (try flight.track.get(from + direction * ticks)).glider
-    if plane.stage is not :towed and plane.pull.abs() >= 35 { return from + direction * ticks }
+  var tick = from, set_at = from
+  while (tick - set_at).abs() < 43 {
+    tick += direction
+    fix = try flight.track.get(tick)
+    if fix.glider.stage is :towed { continue }
+    if fix.glider.pull.abs() >= 35 { return tick }
+    if flight.track.get(tick - 2)?.controls.steering is some(:bank(bank)) and bank != 0 {
+      set_at = tick
+    }
   }
 
   none

@@ -10,8 +10,8 @@ import ./signs { Circler }
 import ./sky { Sky }
 
 // The glider after a tick, how fast it climbed during that tick, in meters a second, how many
-// points it had reached, and the cruising speed that was set.
-pub data Fix { glider: Glider, climb: F64, reached: Size, cruise: Airspeed }
+// points it had reached, and the controls that flew it.
+pub data Fix { glider: Glider, climb: F64, reached: Size, controls: Controls }
 
 pub type Flight {
   pub readonly glider: Glider,
@@ -43,7 +43,7 @@ spec fn in_meters(millimeters: Int) -> F64 { F64(millimeters) / 1000.0 }
 
 pub fn Flight.new(course: Course, heading: F64) -> Flight {
   glider = Glider.on_tow(origin, heading)
-  takeoff = Fix { glider, climb: 0.0, reached: 0, cruise: Controls {}.cruise }
+  takeoff = Fix { glider, climb: 0.0, reached: 0, controls: Controls {} }
   Flight { glider, progress: Progress.new(course), track: [takeoff] }
 }
 
@@ -111,22 +111,22 @@ pub fn Flight.advance(edit self, sky: Sky, controls: Controls) {
   air = Air { wind: sky.wind, lift: in_millimeters(lift) }
   var moved = copy @glider
   moved.fly(controls, air)
-  @record(moved, controls.cruise)
+  @record(moved, controls)
 }
 
 // Adds a tick, which left the glider like this.
-fn Flight.record(edit self, glider: Glider, cruise: Airspeed) {
+fn Flight.record(edit self, glider: Glider, controls: Controls) {
   climb = (glider.height - @glider.height) * ticks_per_second
   @glider = glider
   @gauge.feel(climb)
   if glider.stage is not :towed { @progress.visit(glider.position) }
-  @track.push(Fix { glider, climb: to_meters(climb), reached: @progress.reached, cruise })
+  @track.push(Fix { glider, climb: to_meters(climb), reached: @progress.reached, controls })
 }
 
 // The flight as it stood at an earlier tick.
 pub fn Flight.until(self, tick: Size) -> Flight {
   var earlier = Flight.new(@progress.course, @track[0].glider.heading)
-  for fix in @track[1..tick + 1] { earlier.record(fix.glider, fix.cruise) }
+  for fix in @track[1..tick + 1] { earlier.record(fix.glider, fix.controls) }
   earlier
 }
 
@@ -169,7 +169,7 @@ pub fn Flight.was_shown_home(self, tick: Size, wind: Vec) -> Bool {
   @gets_home(fix, Glide {
     wind,
     airspeed: fix.glider.airspeed,
-    cruise: fix.cruise,
+    cruise: fix.controls.cruise,
     is_last_straight,
   })
 }
