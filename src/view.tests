@@ -302,3 +302,14 @@ test "a glider that's home isn't steering for a fifth point" {
   expect game.screen().contains("You   home in") and game.screen().contains("Steer  ")
   expect not game.screen().contains("point 5")
 }
+
+test "the paused replay shows all of a long day number, and says that it's paused" {
+  day = each(20_270_109, 4_294_967_295)
+  var game = play.flown(day, [("0:30", " ")])
+  game.press("\r ")
+  expect game.shows("{day} paused")
+  game.press("{play.right}{play.right}fp")
+  game.fly_out([])
+  game.press("\r ")
+  expect game.shows("Practice") and game.shows("{day} paused")
+}
