@@ -313,3 +313,37 @@ test "the paused replay shows all of a long day number, and says that it's pause
   game.press("\r ")
   expect game.shows("Practice") and game.shows("{day} paused")
 }
+
+fn Game.check_day_and_pace(edit self) {
+  for (key, state) in [("1", "2×"), ("2", "4×"), ("3", "8×"), ("4", "16×"), ("p", "paused")] {
+    @press(key)
+    expect @screen().lines().any(line => {
+      words = line.words().list()
+      words.has("{@app.race.day}") and words.has(state)
+    })
+  }
+
+  @press("p")
+}
+
+test "at 80 by 24, every screen shows the whole day and pace, however many digits the day has" {
+  set_time_limit(120s)
+  day = min(10.pow(each(1..=10)) - 1, 4_294_967_295)
+  var game = at_briefing(day)
+  expect game.shows("day {day},")
+  game.press("\r")
+  game.fly([("1:00", " ")])
+
+  // The first time round is the real race, and the second is practice.
+  for _ in 0..2 {
+    game.check_day_and_pace()
+    game.fly_out([])
+    game.press("a")
+    expect game.shows("day {day}")
+    game.press(play.escape)
+    game.press("\r")
+    game.check_day_and_pace()
+    game.press("{play.right.repeat(3)}fp")
+    expect game.app.is_practice()
+  }
+}
