@@ -92,4 +92,6 @@ None.
   Its results give the real place and outcome too, until r or n starts a real race.
 - In terminals up to 240 by 67, the replay answers a key within half a second, even after one was
   held.
+- The replay always shows the whole day number, and the pace or "paused". Its title leaves out "of
+  day" if that's needed to make room.
 - Nothing is saved between runs.

@@ -185,10 +185,11 @@ fn replay_screen(app: App, replay: Replay) {
     (edit frame) => hindsight.draw_map(edit frame, app.race, replay, app.zoom),
     () => {
       if app.is_practice() { rows([[run("Practice", white, true)]]) }
-      rows(
-        [[run("Replay of day {app.race.day}  {pace_text(app)}", white, true)]]
-          + hindsight.readings(app.race, replay)
-      )
+      ui.canvas(height: :fixed(1), (edit frame) => {
+        panel.put_rows(edit frame, [[run(replay_title(app, frame.columns - 1), white, true)]])
+      })
+
+      rows(hindsight.readings(app.race, replay))
       ui.canvas((edit frame) => hindsight.draw_scope(edit frame, app.race, replay))
       rows(panel.standing_rows(app.race.standings()))
     },
@@ -207,6 +208,12 @@ fn replay_screen(app: App, replay: Replay) {
       ("q", "quit"),
     ]),
   ])
+}
+
+// The wording goes by the longest that it can get, so that it doesn't change with the pace.
+fn replay_title(app: App, width: Int) -> Text {
+  has_room = "Replay of day {app.race.day}  paused".size <= width
+  "{if has_room { "Replay of day" } else { "Replay" }} {app.race.day}  {pace_text(app)}"
 }
 
 fn hindsight_keys(replay: Replay) -> List<Run> {
