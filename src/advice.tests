@@ -2,6 +2,7 @@ import extra/tui { Frame }
 import ./app { App }
 import ./format
 import ./panel
+import ./plans
 import ./play { Game, tick_at }
 import ./climbs
 import ./senses { Senses }
@@ -14,18 +15,24 @@ fn check_advised(take game: Game, words: Str) {
 }
 
 test "a glide that beats the player's time is advised, with what it saves" {
-  check_advised(play.second_on_day_109(), "go at 9:30 at 110 km/h, home in 18:22, saving 1:05.")
-  check_advised(play.home_on_day_48(), "go at 12:10 at 110 km/h, home in 18:39, saving 1:27.")
+  check_advised(
+    plans.second_on_day_109.finish(),
+    "go at 9:30 at 110 km/h, home in 18:22, saving 1:05.",
+  )
+  check_advised(
+    plans.home_on_day_48.finish(),
+    "go at 12:10 at 110 km/h, home in 18:39, saving 1:27.",
+  )
 }
 
 test "after a landing, a way home is advised, or none is said to be found" {
-  check_advised(play.short_on_day_48(), "go at 12:10 at 110 km/h, home in 18:39.")
-  check_advised(play.no_climb_on_day_7(), "found no way home")
-  check_advised(play.flown(7, [("0:00", " ")]), "found no way home")
+  check_advised(plans.short_on_day_48.finish(), "go at 12:10 at 110 km/h, home in 18:39.")
+  check_advised(plans.no_climb_on_day_7.finish(), "found no way home")
+  check_advised(plans.let_go(7, "0:00").finish(), "found no way home")
 }
 
 test "a well-timed glide leaves little to gain" {
-  game = play.well_judged_on_day_72()
+  game = plans.well_judged_on_day_72.finish()
   best = best_glide(game.app.race.player, game.app.race.sky)
   expect best.map(glide => format.clock(glide.finish)) == "20:24"
   check_advised(game, "little to gain")
@@ -74,29 +81,27 @@ fn tried_by_hand(take app: App) -> FinalGlide? {
 
 test "the best glide is the best of those that a player could have flown" {
   set_time_limit(120s)
-  (day, circle, go) = each((109, "6:32", "10:30"), (48, "9:01", "13:30"))
-  var app = App.new(day), tried = List<FinalGlide>()
-  while app.replay is none {
-    tick = app.race.tick
-    if tick > tick_at("4:00") and tick % 40 == 0 and tried_by_hand(app) is some(glide) {
-      expect glide_home(app.race.player.until(tick), app.race.sky, glide.cruise) == glide.finish
+  var game = each(plans.second_on_day_109, plans.home_on_day_48).start()
+  var tried = List<FinalGlide>()
+  game.fly_to("4:10")
+  while game.app.replay is none {
+    race = game.app.race
+    if tried_by_hand(game.app) is some(glide) {
+      expect glide_home(race.player.until(race.tick), race.sky, glide.cruise) == glide.finish
       tried.push(glide)
     }
 
-    if tick == tick_at("4:00") { app.helm.release() }
-    if tick == tick_at(circle) { app.helm.toggle_circle() }
-    if tick == tick_at(go) { app.helm.go() }
-    app.beat()
+    game.fly_to_tick(race.tick + 40)
   }
 
   expect tried.size > 30
-  expect best_glide(app.race.player, app.race.sky)
+  expect best_glide(game.app.race.player, game.app.race.sky)
     == tried.min_by(glide => (glide.finish, glide.start))
 }
 
 test "of two glides that are home together, the earlier is the best" {
   // This glides well from 12:10, and then throws it away by circling down to the ground.
-  race = play.flown(48, [("4:00", " "), ("9:01", " "), ("12:10", "\r"), ("12:35", " ")]).app.race
+  race = plans.climb_on_day_48.plus([("12:10", "\r"), ("12:35", " ")]).finish().app.race
   best = best_glide(race.player, race.sky) else panic("there's a way home")
   expect glide_home(race.player.until(tick_at("12:30")), race.sky, best.cruise) == best.finish
   expect best.start == tick_at("12:10")

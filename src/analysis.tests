@@ -1,4 +1,5 @@
 import ./geometry { whole }
+import ./plans
 import ./play
 
 fn times(tow: Str, climbing: Str, gliding: Str) -> Times {
@@ -10,7 +11,7 @@ fn times(tow: Str, climbing: Str, gliding: Str) -> Times {
 }
 
 test "each pilot's clock is split three ways, and so is the gap" {
-  rows = rows_of(play.second_on_day_109().app.race)
+  rows = rows_of(plans.second_on_day_109.finish().app.race)
   expect rows.map(row => row.standing.rival) == [Rival.mabel, none, Rival.otto, Rival.ines]
   expect rows[0].times == times("3:08", "4:44", "10:56") and whole(rows[0].release_height) == 621
   expect rows[1].times == times("4:00", "4:04", "11:23") and whole(rows[1].release_height) == 698
@@ -42,7 +43,7 @@ test "no time is negative, or a whole second off" (tow: u16, climbing: u16, glid
 }
 
 test "a flight that ends on the ground has no times, and the rivals' are whole" {
-  rows = rows_of(play.flown(7, [("0:00", " ")]).app.race)
+  rows = rows_of(plans.let_go(7, "0:00").finish().app.race)
   expect rows[3].standing.rival is none and rows[3].times == times("0:00", "0:00", "0:00")
   expect rows[3].climbs.is_empty() and rows[3].release_height == 0.0
   mabel = rows.first_where(row => row.standing.rival == :mabel)

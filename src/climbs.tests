@@ -2,19 +2,20 @@ import ./course { Course }
 import ./format
 import ./geometry { whole }
 import ./glider { Bank, Controls }
-import ./play
+import ./plans
 import ./race { Race }
 import ./sky { Sky }
 
 test "a climb has its start, its length and its heights" {
-  [climb] = find_climbs(play.second_on_day_109().app.race.player) else panic("there's one climb")
+  [climb] =
+    find_climbs(plans.second_on_day_109.finish().app.race.player) else panic("there's one climb")
   expect format.clock(climb.first) == "6:32" and format.clock(climb.ticks()) == "4:04"
   expect whole(climb.height_in) == 446 and whole(climb.height_out) == 1284
   expect format.rate(climb.rate()) == "+3.4"
 }
 
 test "the average is over the time spent in all the climbs" {
-  found = find_climbs(play.well_judged_on_day_72().app.race.player)
+  found = find_climbs(plans.well_judged_on_day_72.finish().app.race.player)
   expect found.map(climb => (whole(climb.height_in), whole(climb.height_out)))
     == [(633, 853), (345, 637)]
   expect average_rate(found).map(rate => format.rate(rate)) == "+1.7"

@@ -3,6 +3,7 @@ import ./course { Course }
 import ./geometry { vec }
 import ./glider { Controls }
 import ./format
+import ./plans
 import ./play { Game }
 import ./race { Race }
 import ./sky { Thermal }
@@ -321,17 +322,18 @@ fn misses_in(game: Game) -> List<Miss> {
 }
 
 test "a thermal is missed on tow only if it beats the tug" {
-  [miss] = misses_in(play.second_on_day_109()) else panic("there should be one miss")
+  [miss] = misses_in(plans.second_on_day_109.finish()) else panic("there should be one miss")
   expect format.clock(miss.tick) == "2:55" and format.rate(miss.climb) == "+2.3"
 }
 
 test "a thermal is missed on the final glide only if home is out of range at the speed set" {
-  expect misses_in(play.short_on_day_48()).size == 4
-  expect misses_in(play.home_on_day_48()).map(miss => format.clock(miss.tick)) == ["5:09", "6:17"]
+  expect misses_in(plans.short_on_day_48.finish()).size == 4
+  expect misses_in(plans.home_on_day_48.finish()).map(miss => format.clock(miss.tick))
+    == ["5:09", "6:17"]
 }
 
 test "a thermal isn't missed from the middle of a better climb" {
-  var game = play.flown(8518, [("6:00", " "), ("9:42", " "), ("12:10", "\r")])
+  var game = plans.climb_on_day_8518.plus([("12:10", "\r")]).finish()
   expect game.shows("1 You home in 19:14") and game.shows("at +3.5 m/s.")
   expect misses_in(game).map(miss => format.clock(miss.tick)) == ["4:26", "4:56", "8:49"]
   expect game.shows("You passed 3 good thermals")
@@ -340,8 +342,7 @@ test "a thermal isn't missed from the middle of a better climb" {
 }
 
 test "a thermal is still missed from a worse climb" {
-  game =
-    play.flown(109, [("4:00", " "), ("6:32", " "), ("8:00", " "), ("8:12", " "), ("10:30", "\r")])
+  game = plans.second_on_day_109.plus([("8:00", " "), ("8:12", " ")]).finish()
   expect misses_in(game)
     .any(miss => format.clock(miss.tick) == "10:23" and format.rate(miss.climb) == "+1.9")
 }

@@ -2,6 +2,7 @@
 import ./app { App }
 import ./glider { Glider }
 import ./pilot { Rival }
+import ./plans
 import ./play
 import ./screens { Cell, Pixel, pixels_of, screen_of, text_of }
 
@@ -202,7 +203,7 @@ test "the barogram is highest where the flight was" {
 }
 
 test "the height chart marks the advised moment, and g goes there" {
-  var game = play.second_on_day_109()
+  var game = plans.second_on_day_109.finish()
   game.press("\r")
   expect game.shows("g best glide")
 
@@ -215,7 +216,7 @@ test "the height chart marks the advised moment, and g goes there" {
 }
 
 test "with little to gain, nothing is marked and g does nothing" {
-  var game = play.well_judged_on_day_72()
+  var game = plans.well_judged_on_day_72.finish()
   game.press("\r{play.right}")
   before = game.screen()
   game.press("g")

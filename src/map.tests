@@ -1,7 +1,7 @@
 // These tests read the range off the real screen, and check it by flying the real glider there.
 import ./app { App }
 import ./glider { Air, Controls, Glider }
-import ./play
+import ./plans
 import ./screens { Pixel, gliding, map_of, pixels_of, screen_of }
 
 // The bottom row is left out, since the scale is over it.
@@ -94,9 +94,7 @@ test "the course stays blue round a turning point, until the glide's height is s
 }
 
 test "on the last straight, the course is blue all the way if the Glide line says home" {
-  var game = play.start(8518)
-  game.fly([("6:00", " "), ("9:42", " "), ("12:30", "\r"), ("18:00", play.up.repeat(5))])
-  game.fly_to("18:20")
+  game = plans.flat_out_on_day_8518.until("18:20")
   var frame = Frame.new((52, 21))
   var picture = Picture.new(frame, origin, 5600.0)
   draw_route(edit picture, game.app.race.player_senses(0), 160)

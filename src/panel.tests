@@ -1,5 +1,6 @@
 import ./geometry { vec }
-import ./play { Game, Press, down, left }
+import ./plans { second_on_day_109, well_judged_on_day_72 }
+import ./play { Game, down, left }
 import ./screens { gliding, screen_of, text_of }
 
 test "the needle and the figure both show the late gauge" {
@@ -124,9 +125,10 @@ test "lift is called only where the air was rising, and always where it rose wel
   }
 }
 
-// What the This and Last lines say once the clock reaches a time.
+// What the This and Last lines say at a time, after any key that's planned for then.
 fn Game.climbs_at(edit self, clock: Str) -> (Text, Text) {
   @fly_to(clock)
+  @press_planned()
   screen = @screen()
   (words_after(screen, "This   "), words_after(screen, "Last   "))
 }
@@ -137,113 +139,91 @@ fn words_after(screen: Str, label: Str) -> Text {
 }
 
 test "a climb is under This once it has gone round, and under Last once it's over" {
-  var game = play.start(109)
+  var game = second_on_day_109.start()
   expect game.climbs_at("2:00") == ("-", "-")
-  game.fly([("4:00", " "), ("6:32", " ")])
   expect game.climbs_at("6:40") == ("-", "-")
   expect game.climbs_at("8:00") == ("+321 m  +3.8", "-")
   expect game.climbs_at("8:01") == ("+325 m  +3.8", "-")
-  game.fly([("10:30", "\r")])
   expect game.climbs_at("11:00") == ("-", "+839 m  +3.4")
-  game.fly_out([])
+  game.fly_out()
   expect game.shows("You home in 19:27")
 }
 
 test "less than a circle, and rounding a point, show on neither line" {
-  var game = play.start(109)
-  game.fly([("4:00", " "), ("6:32", " "), ("10:30", "\r"), ("11:30", " "), ("11:36", "\r")])
+  var game = second_on_day_109.plus([("11:30", " "), ("11:36", "\r")]).start()
   for clock in ["11:36", "12:30", "14:30"] { expect game.climbs_at(clock) == ("-", "+839 m  +3.4") }
   expect game.app.race.player.progress.reached == 2
 }
 
 test "leveling for five seconds doesn't end a climb" {
-  var game = play.start(109)
-  game.fly([("4:00", " "), ("6:32", " "), ("8:00", " "), ("8:05", " ")])
+  var game = second_on_day_109.plus([("8:00", " "), ("8:05", " ")]).start()
   expect game.climbs_at("8:05") == ("+333 m  +3.8", "-")
   expect game.climbs_at("9:00").1 == "-"
-  game.fly([("10:30", "\r")])
   expect game.climbs_at("11:00") == ("-", "+644 m  +2.6")
 }
 
 test "leveling from a gentle turn for up to ten seconds doesn't end a climb" {
-  (ticks, figures) = each((38, "+382 m  +1.6"), (40, "+354 m  +1.5"))
-  var game = play.start(109)
-  game.fly([("4:00", " "), ("6:32", " "), ("7:55", left), ("8:00", left)])
-  game.skip(ticks)
-  game.press(" ")
+  (banks_again, figures) = each(("8:09.5", "+382 m  +1.6"), ("8:10", "+354 m  +1.5"))
+  var game = second_on_day_109.plus([("7:55", left), ("8:00", left), (banks_again, " ")]).start()
   (this, last) = game.climbs_at("8:15")
   expect this != "-" and last == "-"
-  game.fly([("10:30", "\r")])
   expect game.climbs_at("11:00") == ("-", figures)
-  game.fly_out([])
+  game.fly_out()
   game.press("a")
   expect game.shows("Your climbs 1 of 1") and game.shows("▶ 6:32")
 }
 
 test "leveling from a circle for exactly ten seconds doesn't end a climb" {
-  var game = play.start(109)
-  game.fly([("4:00", " "), ("6:32", " "), ("8:00", " "), ("8:10", " "), ("10:30", "\r")])
+  var game = second_on_day_109.plus([("8:00", " "), ("8:10", " ")]).start()
   expect game.climbs_at("11:00") == ("-", "+150 m  +0.6")
-  game.fly_out([])
+  game.fly_out()
   game.press("a")
   expect game.shows("Your climbs 1 of 1") and game.shows("▶ 6:32")
 }
 
 test "leveling for twelve seconds ends a climb" {
-  var game = play.start(109)
-  game.fly([("4:00", " "), ("6:32", " "), ("8:00", " "), ("8:12", " ")])
+  var game = second_on_day_109.plus([("8:00", " "), ("8:12", " ")]).start()
   expect game.climbs_at("8:12") == ("-", "+333 m  +3.8")
-  game.fly([("10:30", "\r")])
   expect game.climbs_at("11:00") == ("-", "-253 m  -1.8")
-  game.fly_out([])
+  game.fly_out()
   game.press("a")
   expect game.shows("Your climbs 1 of 2")
 }
 
+const two_climbs_on_day_109 = second_on_day_109.plus([("8:00", " "), ("8:15", " ")])
+
 test "leveling for fifteen seconds makes two climbs, and one that lost height has minus figures" {
-  var game = play.start(109)
-  game.fly([("4:00", " "), ("6:32", " "), ("8:00", " "), ("8:15", " ")])
+  var game = two_climbs_on_day_109.start()
   expect game.climbs_at("9:00") == ("-85 m  -2.0", "+333 m  +3.8")
-  game.fly([("10:30", "\r")])
   expect game.climbs_at("11:00") == ("-", "-267 m  -1.9")
 }
 
 test "Last stays until the next climb is over" {
-  var game = play.start(72)
-  game.fly([("4:00", " "), ("4:43", " "), ("7:00", "\r")])
+  var game = well_judged_on_day_72.start()
   expect game.climbs_at("8:00") == ("-", "+220 m  +1.5")
-  game.fly([("11:42", " ")])
   expect game.climbs_at("13:00") == ("+206 m  +2.7", "+220 m  +1.5")
-  game.fly([("14:00", "\r")])
   expect game.climbs_at("15:00") == ("-", "+292 m  +1.9")
 }
 
 test "taking over brings back both lines, and a new race clears them" {
-  var game = play.well_judged_on_day_72()
+  var game = well_judged_on_day_72.finish()
   game.press("a{down}\rf")
   expect game.shows("Day 72 11:42") and game.climbs_at("11:42") == ("-", "+220 m  +1.5")
   game.press("?" + each("r", "n") + "\r")
   expect game.climbs_at("0:00") == ("-", "-")
 }
 
-fn in_second_climb() -> Game {
-  var game = play.start(109)
-  game.fly([("4:00", " "), ("6:32", " "), ("8:00", " "), ("8:15", " ")])
-  game.fly_to("9:00")
-  game
-}
-
 test "taking over in a climb brings back its figures" {
-  var game = in_second_climb()
+  var game = two_climbs_on_day_109.start()
   then = game.climbs_at("9:00")
-  game.fly_out([("10:30", "\r")])
+  game.fly_out()
   game.app.show_moment(play.tick_at("9:00"))
   game.press("f")
   expect game.shows("Practice") and game.climbs_at("9:00") == then
 }
 
 test "each rate is in the gauge's color for it" {
-  app = in_second_climb().app
+  app = two_climbs_on_day_109.until("9:00").app
   (screen, recent) = (screen_of(app), climbs.recent_climbs(app.race.player))
   for (row, shown) in [(3, recent.current), (4, recent.previous)] {
     rate = shown?.rate() else panic("both lines have a climb")
@@ -253,7 +233,7 @@ test "each rate is in the gauge's color for it" {
 }
 
 test "the whole cockpit fits 80 by 24, with eight rows for the scope" {
-  screen = screen_of(in_second_climb().app)
+  screen = screen_of(two_climbs_on_day_109.until("9:00").app)
   labels = screen[1..22].map(row => text_of([copy row[53..59]]))
   expect labels[0] == "Climb " and labels[1].contains("─")
   expect labels[2..9] == ["This  ", "Last  ", "Height", "Speed ", "Steer ", "Wind  ", "Glide "]

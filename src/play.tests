@@ -1,6 +1,7 @@
 // Helpers for tests that play the game by its keys. A Session runs the view with no terminal.
 import extra/term_ui as ui
 import ./app { App }
+import ./geometry { whole }
 import ./view
 
 pub const escape = "\x1b"
@@ -9,7 +10,10 @@ pub const right = "\x1b[C"
 pub const up = "\x1b[A"
 pub const down = "\x1b[B"
 
-pub data Game { app: App, session: ui.Session }
+// The time on the clock, such as "6:32" or "8:09.75", and the keys that are pressed just then.
+pub type Press = (Text, Text)
+
+pub data Game { app: App, session: ui.Session, planned: List<Press> = [] }
 
 pub fn at_briefing(day: Int, size: (Int, Int) = (80, 24)) -> Game {
   var game = Game { app: App.new(day), session: ui.Session.new(size) }
@@ -50,68 +54,39 @@ pub fn Game.skip(edit self, ticks: Int) {
   for _ in 0..ticks / @app.pace.ticks { @app.beat() }
 }
 
-// The tick at which the clock reaches a time such as "6:32".
 pub fn tick_at(clock: Str) -> Int {
   [minutes, seconds] =
-    clock.split(':').filter_map(part => part.to_int()) else panic("{clock} isn't a time")
-  (minutes * 60 + seconds) * 4
+    clock.split(':').filter_map(part => part.to_float()) else panic("{clock} isn't a time")
+  whole((minutes * 60.0 + seconds) * 4.0)
 }
 
-// Keys, and the time on the clock when they're pressed.
-pub type Press = (Text, Text)
+pub fn clock_at(tick: Int) -> Text { "{tick / 240}:{(F64(tick % 240) / 4.0).to_fixed(2)}" }
 
-pub fn Game.fly_to(edit self, clock: Str) { @skip(tick_at(clock) - @app.race.tick) }
+// Sets the keys to press in the rest of this flight, leaving out any whose time has passed.
+pub fn Game.plan(edit self, presses: [Press]) {
+  @planned =
+    presses.filter(press => tick_at(press.0) >= @app.race.tick).sorted_by(press => tick_at(press.0))
+}
 
-// Presses each key just as the clock reaches its time.
-pub fn Game.fly(edit self, presses: [Press]) {
-  for (clock, keys) in presses {
-    @fly_to(clock)
-    @press(keys)
+// Presses the keys that are planned for this moment.
+pub fn Game.press_planned(edit self) {
+  while @planned.first() is some(next) and tick_at(next.0) == @app.race.tick {
+    @press(@planned.remove(0).1)
   }
 }
 
-// Presses the keys, and then flies on to the results.
-pub fn Game.fly_out(edit self, presses: [Press]) {
-  @fly(presses)
-  while @app.replay is none { @app.beat() }
-}
+// Flies on by the planned keys, until the clock reaches this time or the flight is over. A key for
+// this very time is still to be pressed.
+pub fn Game.fly_to(edit self, clock: Str) { @fly_to_tick(tick_at(clock)) }
 
-pub fn flown(day: Int, presses: [Press]) -> Game {
-  var game = start(day)
-  game.fly_out(presses)
-  game
-}
-
-// One long climb, which goes on too long. It's home in 19:27, behind Mabel.
-pub fn second_on_day_109() -> Game { flown(109, [("4:00", " "), ("6:32", " "), ("10:30", "\r")]) }
-
-// A final glide at 110 km/h, which gets home in 20:06.
-pub fn home_on_day_48() -> Game { flown(48, [("4:00", " "), ("9:01", " "), ("13:30", "\r")]) }
-
-// The same glide at 160 km/h, which lands 2.8 km out.
-pub fn short_on_day_48() -> Game {
-  flown(48, [("4:00", " "), ("9:01", " "), ("13:30", "\r" + up.repeat(5))])
-}
-
-// Two climbs and a well-timed glide, which is home in 19:56.
-pub fn well_judged_on_day_72() -> Game {
-  flown(72, [("4:00", " "), ("4:43", " "), ("7:00", "\r"), ("11:42", " "), ("14:00", "\r")])
-}
-
-// A glide from the tow, which lands at 10:06.
-pub fn no_climb_on_day_7() -> Game { flown(7, [("4:00", " ")]) }
-
-test "these flights end as they did before there was an analysis" {
-  set_time_limit(120s)
-  (game, lines) = match each(0..5) {
-    0 => (second_on_day_109(), "1 Mabel home in 18:48,2 You   home in 19:27,4 Ines  home in 26:54")
-    1 => (home_on_day_48(), "You   home in 20:06")
-    2 => (short_on_day_48(), "You   down 2.8 km out")
-    3 => (well_judged_on_day_72(), "You   home in 19:56")
-    else => (no_climb_on_day_7(), "You   down 10.9 km out,Day 7  10:06")
+pub fn Game.fly_to_tick(edit self, end: Int) {
+  while @app.replay is none and @app.race.tick < end {
+    @press_planned()
+    @app.beat()
   }
 
-  var shown = game
-  screen = shown.screen()
-  for line in lines.split(',') { expect screen.contains(line) }
+  if @app.replay is not none { @planned.clear() }
 }
+
+// Flies on to the results.
+pub fn Game.fly_out(edit self) { @fly_to_tick(Int.max_value()) }

@@ -1,8 +1,9 @@
 import ./analysis { Times }
-import ./play { Game, Press, down, escape, up }
+import ./plans
+import ./play { Game, down, escape, up }
 
 test "the analysis has a row for each pilot, the gap and the player's climbs" {
-  var game = play.second_on_day_109()
+  var game = plans.second_on_day_109.finish()
   game.press("a")
   expect game.shows("1 Mabel 621 m 3:08 4:44 10:56 2 +2.6 18:48 home")
   expect game.shows("2 You 698 m 4:00 4:04 11:23 1 +3.4 19:27 home")
@@ -12,20 +13,20 @@ test "the analysis has a row for each pilot, the gap and the player's climbs" {
 }
 
 test "a landing has no gap, and a flight with no climbs has none to choose" {
-  var game = play.no_climb_on_day_7()
+  var game = plans.no_climb_on_day_7.finish()
   game.press("a{down}{up}\r")
   expect game.shows("4:00 0:00 6:06 0 - 10:06 10.9 km out")
   expect game.shows("You made no climbs.") and not game.shows("Mabel:")
 }
 
 test "the analysis opens after letting go on the ground" {
-  var game = play.flown(7, [("0:00", " ")])
+  var game = plans.let_go(7, "0:00").finish()
   game.press("a")
   expect game.shows("4 You 0 m 0:00 0:00 0:00 0 - 0:00 21.8 km out") and game.shows("22:39 home")
 }
 
 test "Esc goes back to the results or the replay, and the replay waits meanwhile" {
-  var game = play.no_climb_on_day_7()
+  var game = plans.no_climb_on_day_7.finish()
   game.press(each("", "\r"))
   before = game.screen()
   expect game.shows("a analysis") and game.shows("q quit")
@@ -43,7 +44,7 @@ test "there's no analysis until the flight is over" {
 }
 
 test "Enter opens the replay at the start of the chosen climb, paused" {
-  var game = play.well_judged_on_day_72()
+  var game = plans.well_judged_on_day_72.finish()
   (keys, start) = each((up, "4:43"), (down.repeat(3), "11:42"), (down + up, "4:43"))
   game.press("a{keys}\r")
   game.wait(2)
@@ -52,13 +53,13 @@ test "Enter opens the replay at the start of the chosen climb, paused" {
 
 // A high tow, and then a tight circle in every half minute.
 fn many_climbs() -> Game {
-  var presses: List<Press> = [("10:00", " ")]
+  var plan = plans.let_go(7, "10:00")
   for index in 0..17 {
-    presses.push((format.minutes(610 + index * 30), play.right.repeat(3)))
-    presses.push((format.minutes(626 + index * 30), " "))
+    plan.presses.push((format.minutes(610 + index * 30), play.right.repeat(3)))
+    plan.presses.push((format.minutes(626 + index * 30), " "))
   }
 
-  play.flown(7, presses)
+  plan.finish()
 }
 
 test "a long list scrolls to show each climb as it's chosen" {

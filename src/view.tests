@@ -2,7 +2,8 @@ import ./course { Progress }
 import ./geometry
 import ./glider { Glider }
 import ./pilot { Pilot }
-import ./play { Game, at_briefing, down, left, start, up }
+import ./plans
+import ./play { Game, at_briefing, down, escape, left, right, start, up }
 import ./screens
 import ./senses { Senses }
 
@@ -35,7 +36,7 @@ test "no other key drops the line or opens the replay, and nor does a long wait"
   var game = start(1)
   game.skip(100)
   typed = List.filled_by(94, index => "{Char(u8(index + 33))}")
-  for key in typed + ["\r", "\t", "\x7f", left, "\x1b[C", up, down] {
+  for key in typed + ["\r", "\t", "\x7f", left, right, up, down] {
     var pressed = Game { app: game.app, session: ui.Session.new((20, 8)) }
     pressed.press(key)
     pressed.skip(4)
@@ -72,17 +73,11 @@ test "the instruments follow the keys" {
   expect game.screen().contains("circling") and game.screen().contains("cruise 120")
 }
 
-// Tows for 150 seconds, and then glides along the course until it lands.
-fn landed(day: Int) -> Game {
-  var game = start(day)
-  game.skip(600)
-  game.press(" ")
-  while game.app.replay is none { game.app.beat() }
-  game
-}
+// This lands out, having missed some good thermals.
+const short_tow_on_day_7 = plans.let_go(7, "2:30")
 
 test "the replay follows the flight, and steps through the misses" {
-  var game = landed(7)
+  var game = short_tow_on_day_7.finish()
   game.press("\r")
   expect game.screen().contains("Time   0:00 of") and game.screen().contains("You   down")
   misses = game.app.replay?.debrief.misses else panic("the flight is over")
@@ -98,7 +93,7 @@ test "the replay follows the flight, and steps through the misses" {
 }
 
 test "the replay stops at both ends, and doesn't change the race" {
-  var game = landed(7)
+  var game = short_tow_on_day_7.finish()
   game.press("\r")
   standings = game.app.race.standings()
   game.press(left)
@@ -123,7 +118,7 @@ test "the briefing stops the clock, and can be called back" {
 }
 
 test "the results lead to the same day again, or to the next" {
-  var game = landed(7)
+  var game = short_tow_on_day_7.finish()
   expect game.screen().contains("You landed before the finish.")
   expect game.screen().contains("never stopped to climb")
     and game.screen().contains("good thermals")
@@ -237,7 +232,7 @@ type Key = Int where 0 <= it < 14
 
 test "no keys or screen size can break the game" (day: u32, height: u8, steps: List<Step>) {
   set_time_limit(120s)
-  keys = [" ", "\r", left, "\x1b[C", up, down, "z", "p", "?", "1", "4", "r", "n", "x"]
+  keys = [" ", "\r", left, right, up, down, "z", "p", "?", "1", "4", "r", "n", "x"]
   var game = start(day)
   game.skip(Int(height))
   for step in steps.first_items(20) {
@@ -257,8 +252,8 @@ test "no keys after a flight can break the game, or change its real result" (
   steps: List<(LaterKey, u8)>,
 ) {
   set_time_limit(120s)
-  keys = [" ", "\r", left, play.right, up, down, "p", "?", "4", "a", "f", "f", "g", play.escape]
-  var game = landed(7)
+  keys = [" ", "\r", left, right, up, down, "p", "?", "4", "a", "f", "f", "g", escape]
+  var game = short_tow_on_day_7.finish()
   real = game.app.race.placing()
   track = copy game.app.race.player.track
   game.app.show_moment(700)
@@ -274,20 +269,17 @@ test "no keys after a flight can break the game, or change its real result" (
 }
 
 test "every screen can be drawn at any size" {
-  var game = landed(7)
+  var game = short_tow_on_day_7.finish()
   for size in [(0, 0), (1, 1), (29, 3), (5, 40), (40, 12), (200, 50)] {
     game.session.resize(size)
-    for keys in ["z", "a", play.escape, "\r", down, "z", "z", "z", "z", "?"] { game.press(keys) }
+    for keys in ["z", "a", escape, "\r", down, "z", "z", "z", "z", "?"] { game.press(keys) }
   }
 
   expect game.screen().contains("You landed")
 }
 
 test "the replay shows both of two thermals that were missed at the same moment" {
-  var game = start(39)
-  game.skip(1000)
-  game.press(" ")
-  while game.app.replay is none { game.app.beat() }
+  var game = plans.let_go(39, "4:10").finish()
   expect game.screen().contains("You passed 5 good thermals, worth up to +3.4 m/s")
   game.press("\r{down}{down}{down}")
   expect game.screen().contains("Missed at 9:25: a +1.5 m/s")
@@ -305,11 +297,11 @@ test "a glider that's home isn't steering for a fifth point" {
 
 test "the paused replay shows all of a long day number, and says that it's paused" {
   day = each(20_270_109, 4_294_967_295)
-  var game = play.flown(day, [("0:30", " ")])
+  var game = plans.let_go(day, "0:30").finish()
   game.press("\r ")
   expect game.shows("{day} paused")
-  game.press("{play.right}{play.right}fp")
-  game.fly_out([])
+  game.press("{right}{right}fp")
+  game.fly_out()
   game.press("\r ")
   expect game.shows("Practice") and game.shows("{day} paused")
 }
@@ -332,18 +324,19 @@ test "at 80 by 24, every screen shows the whole day and pace, however many digit
   var game = at_briefing(day)
   expect game.shows("day {day},")
   game.press("\r")
-  game.fly([("1:00", " ")])
+  game.fly_to("1:00")
+  game.press(" ")
 
   // The first time round is the real race, and the second is practice.
   for _ in 0..2 {
     game.check_day_and_pace()
-    game.fly_out([])
+    game.fly_out()
     game.press("a")
     expect game.shows("day {day}")
-    game.press(play.escape)
+    game.press(escape)
     game.press("\r")
     game.check_day_and_pace()
-    game.press("{play.right.repeat(3)}fp")
+    game.press("{right.repeat(3)}fp")
     expect game.app.is_practice()
   }
 }
