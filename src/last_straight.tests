@@ -11,7 +11,7 @@ import ./land { Land }
 import ./palette { range_color }
 import ./panel
 import ./plans
-import ./play { Game }
+import ./play { Game, left, right }
 import ./screens { screen_of }
 import ./sky { Sky }
 
@@ -46,6 +46,12 @@ test "a glide that's short is less so on the last straight, but not before it" {
   expect game.shows("for point 3") and game.shows("Glide 460 m short of home")
   game.fly_to("16:30")
   expect game.shows("for home") and game.shows("Glide 310 m short of home")
+}
+
+test "flying straight at home isn't the last straight while a point is still to round" {
+  var game = plans.second_on_day_109.plus([("15:00", right), ("15:08", left)]).until("15:13")
+  expect game.shows("level") and game.app.race.player.progress.reached == 2
+  expect game.shows("Glide home, 240 m spare")
 }
 
 type TowTicks = Int where 130 <= it <= 500
@@ -125,10 +131,13 @@ fn check_approach(approach: Approach) {
     flight.advance(approach.sky(), helm.controls(home))
   }
 
-  left = to_meters(flight.glider.height)
-  if spare >= 0 { expect flight.progress.is_finished() and left >= F64(spare) }
+  height_left = to_meters(flight.glider.height)
+  if spare >= 0 {
+    expect flight.progress.is_finished() and height_left >= F64(spare)
+  }
+
   if is_on_last_straight and senses.airspeed == helm.cruise and flight.progress.is_finished() {
-    expect left < F64(spare + 40)
+    expect height_left < F64(spare + 40)
   }
 }
 

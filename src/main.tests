@@ -36,3 +36,14 @@ test "it says so if there's no terminal" {
   Terminal.attached = false
   expect main() == 1 and Log.lines.any(line => line.contains("can't use the terminal"))
 }
+
+test "a day that's out of range, or isn't a number, is refused" {
+  (day, words) = each(
+    ("-1", "DAY must be from 0 to 4294967295"),
+    ("4294967296", "DAY must be from 0 to 4294967295"),
+    ("x", "DAY has to be an integer"),
+  )
+
+  Env.arguments = [day]
+  expect main() == 2 and Log.lines.any(line => line.contains(words))
+}

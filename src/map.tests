@@ -145,3 +145,12 @@ test "the live map shows the young clouds, the birds and the next point" {
 
   expect clouds >= 2 and flocks >= 2
 }
+
+test "z steps through the four zooms, each with its own scale" {
+  var game = plans.climb_on_day_109.until("9:30")
+  game.press("p")
+  for (cells, length) in [(7, "1 km"), (4, "1 km"), (5, "5 km"), (19, "1 km"), (7, "1 km")] {
+    expect game.screen().lines()[21].starts_with("{"━".repeat(cells)} {length} ")
+    game.press("z")
+  }
+}

@@ -1,6 +1,6 @@
 import ./geometry { vec }
 import ./plans { second_on_day_109, well_judged_on_day_72 }
-import ./play { Game, down, left }
+import ./play { Game, down, left, up }
 import ./screens { gliding, screen_of, text_of }
 
 test "the needle and the figure both show the late gauge" {
@@ -122,6 +122,20 @@ test "lift is called only where the air was rising, and always where it rose wel
     if lift > 2.6 and plane.stage is :free { expect is_called }
 
     app.beat()
+  }
+}
+
+test "the hint follows the flight, from the tow to a low glide" {
+  var game = second_on_day_109.plus([("7:00", up.repeat(5))]).start()
+  for (clock, words) in [
+    ("0:30", "On tow. Wait for some height"),
+    ("2:00", "The tug climbs slower"),
+    ("4:30", "Look for lift under birds"),
+    ("10:20", "The lift ends at the clouds"),
+    ("14:40", "You're low"),
+  ] {
+    game.fly_to(clock)
+    expect game.screen().lines()[22].starts_with(" {words}")
   }
 }
 

@@ -36,6 +36,17 @@ test "the advised glide gets home when it was said to, and is only practice" {
   expect game.shows("You landed before the finish.") and not game.shows("ractice")
 }
 
+test "taking over keeps the replay's zoom, and goes back to the usual pace" {
+  var game = plans.second_on_day_109.finish()
+  game.press("\r")
+  expect game.shows("Replay of day 109 16×")
+  game.press("gzzf")
+  expect game.shows("Practice Day 109 9:30") and game.shows("paused")
+  expect game.app.zoom is :range and game.shows("━ 5 km")
+  game.press("p")
+  expect game.screen().lines()[0].trim().ends_with(" 4×")
+}
+
 test "a climb can be flown again from its start, to the same standings" {
   var game = plans.second_on_day_109.finish()
   game.press("a\rf")

@@ -1,0 +1,20 @@
+import ./plans
+import ./play { down }
+
+test "a player who's last, but got round, made it home" {
+  var game = plans.climb_on_day_8518.plus([("12:30", "\r" + down.repeat(3))]).finish()
+  expect game.shows("4 You home in 22:07")
+  expect game.shows("You made it home.")
+  debrief = game.app.replay?.debrief else panic("the flight is over")
+  expect results(game.app.race, debrief, none)[0][0].text == "You made it home."
+}
+
+test "the results count one missed thermal, or none" {
+  (plan, words) = each(
+    (plans.second_on_day_109, "You passed 1 good thermal, worth up to +2.3 m/s."),
+    (plans.let_go(7, "0:00"), "You passed no good thermal without using it."),
+  )
+
+  var game = plan.finish()
+  expect game.shows(words)
+}
