@@ -1,4 +1,5 @@
 import ./course { Course }
+import ./flying { Spell, flown, tow_then }
 import ./format
 import ./geometry { whole }
 import ./glider { Bank, Controls }
@@ -34,25 +35,8 @@ test "climbs come after the tow, in order, and never overlap" {
   }
 }
 
-// A bank, and how many ticks it's held for.
-type Spell = (Bank, u8)
-
-// A tow of this many ticks, and then each spell, and fifteen seconds with the wings level.
-fn controls_for(tow_ticks: Int, spells: [Spell]) -> List<Controls> {
-  var controls = List.filled(tow_ticks, Controls {})
-  for (bank, ticks) in spells + [(0, 60)] {
-    controls.grow_by(ticks, Controls { steering: :bank(bank), release: true })
-  }
-
-  controls
-}
-
-fn flown(day: Int, tow_ticks: Int, spells: [Spell]) -> Flight {
-  sky = Sky.new(day)
-  var flight = Flight.new(Course.new(day), 0.0)
-  for controls in controls_for(tow_ticks, spells) { flight.advance(sky, controls) }
-  flight
-}
+// Fifteen seconds with the wings level.
+const level_off: Spell = (0, 60)
 
 fn is_banked(flight: Flight, tick: Int) -> Bool { flight.track[tick].glider.pull.abs() >= 35 }
 
@@ -84,7 +68,8 @@ fn over_at(flight: Flight, climb: Climb) -> Int {
   busy_at + 43
 }
 
-// The ticket's rule for one moment, in hindsight, from the climbs that the analysis lists.
+// What This and Last should have at one moment, worked out afterward from the climbs that the
+// analysis lists.
 fn plain_recent(flight: Flight, listed: [Climb], now: Int) -> RecentClimbs {
   var recent = RecentClimbs { current: none, previous: none }
   for climb in listed {
@@ -104,10 +89,11 @@ fn plain_recent(flight: Flight, listed: [Climb], now: Int) -> RecentClimbs {
 
 // Flies again, checks every tick against the analysis, and says how many climbs that lists.
 fn check_recent(day: Int, tow_ticks: Int, spells: [Spell]) -> Int {
-  ended = flown(day, tow_ticks, spells)
+  all_controls = tow_then(tow_ticks, spells + [level_off])
+  ended = flown(day, all_controls)
   (sky, listed) = (Sky.new(day), find_climbs(ended))
   var flight = Flight.new(Course.new(day), 0.0)
-  for controls in controls_for(tow_ticks, spells) {
+  for controls in all_controls {
     flight.advance(sky, controls)
     expect recent_climbs(flight) == plain_recent(ended, listed, flight.ticks())
   }
@@ -136,7 +122,7 @@ test "a turn that never goes round leaves the climb before it as the latest" {
 test "landing in a circle ends the climb, at the ground" {
   spells: List<Spell> = List.filled(3, (3, 255))
   expect check_recent(1, 100, spells) == 1
-  recent = recent_climbs(flown(1, 100, spells))
+  recent = recent_climbs(flown(1, tow_then(100, spells + [level_off])))
   expect recent.current is none and recent.previous?.height_out == 0.0
 }
 
@@ -160,10 +146,10 @@ const circling_from = 1002
 fn check_leveling(spells: [Spell], long_ticks: LongTicks, after: Bank) {
   sky = Sky.new(1)
   circle: List<Spell> = [(2, 100)]
-  ending: List<Spell> = [(0, u8(long_ticks)), (after, 255)]
+  ending: List<Spell> = [(0, u8(long_ticks)), (after, 255), level_off]
   leveled_at = 1100 + spells.sum(spell => Int(spell.1))
   var flight = Flight.new(Course.new(1), 0.0)
-  for controls in controls_for(1000, circle + spells + ending) {
+  for controls in tow_then(1000, circle + spells + ending) {
     flight.advance(sky, controls)
     if 1100 <= flight.ticks() <= leveled_at + 40 {
       recent = recent_climbs(flight)
@@ -200,8 +186,7 @@ test "the ten seconds start again at a bank that's only set for a moment" {
 
 test "ten seconds of leveling don't end a climb if it's Enter that banks again" {
   sky = Sky.new(1)
-  var flight = Flight.new(Course.new(1), 0.0)
-  for controls in controls_for(1000, [(2, 100), (1, 20)])[..1160] { flight.advance(sky, controls) }
+  var flight = flown(1, tow_then(1000, [(2, 100), (1, 20), (0, 40)]))
   abeam = flight.glider.position + geometry.along(flight.glider.heading + 1.5) * 5000.0
   for _ in 0..10 { flight.advance(sky, Controls { steering: :toward(abeam) }) }
   expect find_climbs(flight).map(climb => climb.last) == [1170]

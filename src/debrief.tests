@@ -1,5 +1,6 @@
 import ./climbs { total_gain, total_ticks }
 import ./course { Course }
+import ./flying { Spell, flown, straight_glide, tow_then }
 import ./geometry { vec }
 import ./glider { Controls }
 import ./format
@@ -7,16 +8,6 @@ import ./plans
 import ./play { Game }
 import ./race { Race }
 import ./sky { Thermal }
-
-// Tows for 150 seconds, and then glides straight on until it lands.
-fn straight_glide(day: Int) -> Flight {
-  var flight = Flight.new(Course.new(day), 0.0)
-  while not flight.is_over() {
-    flight.advance(Sky.new(day), Controls { release: flight.ticks() >= 600 })
-  }
-
-  flight
-}
 
 test "each miss was real lift, near the glider and at its height" (day: u32) {
   flight = straight_glide(day)
@@ -215,8 +206,7 @@ test "climbing in wide circles is circling, and doesn't miss the thermal" {
   sky = Sky.new(7)
   core = Debrief.of(straight_glide(7), sky).misses.max_by(miss => miss.climb)?.center
     else panic("day 7 has misses")
-  var flight = Flight.new(Course.new(7), 0.0)
-  for _ in 0..900 { flight.advance(sky, Controls {}) }
+  var flight = flown(7, tow_then(900, []))
 
   // A circle at one step of bank is 144 m in radius.
   entry = core + geometry.along(heading_of(core - flight.glider.position) - 1.57) * 144.0
@@ -251,17 +241,17 @@ type Seconds = Int where 0 <= it <= 60
 
 // Flies these turns, and expects the time circled to be that of those that went all the way round.
 fn check_circling_time(turns: [(glider.Bank, Seconds)]) {
-  sky = Sky.new(1)
-  var flight = Flight.new(Course.new(1), 0.0), circled = 0
-  for _ in 0..2400 { flight.advance(sky, Controls {}) }
-  for (bank, seconds) in turns {
-    // Each turn is followed by twenty seconds with the wings level.
+  // Each turn is followed by twenty seconds with the wings level.
+  var spells = List<Spell>()
+  for (bank, seconds) in turns { spells.extend([(bank, u8(seconds * 4)), (0, 80)]) }
+  flight = flown(1, tow_then(2400, spells, cruise: 80))
+  var tick = 2400, circled = 0
+  for (_, seconds) in turns {
     var turned = 0.0
-    for tick in 0..seconds * 4 + 80 {
-      heading = flight.glider.heading
-      steering: glider.Steering = :bank(if tick < seconds * 4 { bank } else { 0 })
-      flight.advance(sky, Controls { steering, cruise: 80, release: true })
-      turned += turn_between(heading, flight.glider.heading).abs().to_degrees()
+    for _ in 0..seconds * 4 + 80 {
+      (before, after) = (flight.fix_at(tick).glider, flight.fix_at(tick + 1).glider)
+      turned += turn_between(before.heading, after.heading).abs().to_degrees()
+      tick += 1
     }
 
     // Rolling in and out blurs the ends of a turn, by up to two seconds and a few degrees.
@@ -269,7 +259,7 @@ fn check_circling_time(turns: [(glider.Bank, Seconds)]) {
     if turned > 360.0 { circled += seconds }
   }
 
-  expect (total_ticks(Debrief.of(flight, sky).climbs) - circled * 4).abs() <= 8 * turns.size
+  expect (total_ticks(Debrief.of(flight, Sky.new(1)).climbs) - circled * 4).abs() <= 8 * turns.size
 }
 
 test "a whole circle counts at any bank, and less than one doesn't" {
@@ -284,15 +274,11 @@ test "only whole circles count, in any run of turns" (turns: List<(glider.Bank, 
 
 test "leveling for a moment, to move the circle, doesn't end the circling" {
   bank: glider.Bank = each(-3, -2, 1, 2)
-  var flight = Flight.new(Course.new(1), 0.0)
-  for _ in 0..1200 { flight.advance(Sky.new(1), Controls {}) }
 
   // Ten seconds of turning and three of leveling, six times.
-  for tick in 0..52 * 6 {
-    steering: glider.Steering = :bank(if tick % 52 < 40 { bank } else { 0 })
-    flight.advance(Sky.new(1), Controls { steering, cruise: 80, release: true })
-  }
-
+  var spells = List<Spell>()
+  for _ in 0..6 { spells.extend([(bank, 40), (0, 12)]) }
+  flight = flown(1, tow_then(1200, spells, cruise: 80))
   expect (total_ticks(Debrief.of(flight, Sky.new(1)).climbs) - 75 * 4).abs() <= 8
 }
 

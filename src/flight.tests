@@ -1,21 +1,13 @@
+import ./flying { flown, straight_glide, tow_then }
 import ./geometry { vec }
 
 // A long tow, and then each of these banks for ten seconds.
-fn flown(day: Int, banks: [glider.Bank]) -> Flight {
-  sky = Sky.new(day)
-  var flight = Flight.new(Course.new(day), 0.0)
-  for _ in 0..600 { flight.advance(sky, Controls {}) }
-  for bank in banks.first_items(30) {
-    for _ in 0..40 {
-      flight.advance(sky, Controls { steering: :bank(bank), release: true })
-    }
-  }
-
-  flight
+fn after_banks(day: Int, banks: [glider.Bank]) -> Flight {
+  flown(day, tow_then(600, banks.first_items(30).map(bank => (bank, u8(40)))))
 }
 
 test "the gauge and the trail are equally late" (day: u32, banks: List<glider.Bank>) {
-  flight = flown(day, banks)
+  flight = after_banks(day, banks)
   senses = flight.senses(Sky.new(day), [], 100)
   then = flight.ticks() - 10
   gained = flight.track[then].glider.height - flight.track[then - 1].glider.height
@@ -27,7 +19,7 @@ test "the gauge and the trail are equally late" (day: u32, banks: List<glider.Ba
 }
 
 test "the record agrees with the air that the replay shows" (day: u32, banks: List<glider.Bank>) {
-  flight = flown(day, banks)
+  flight = after_banks(day, banks)
   for tick in 601..flight.ticks() {
     before = flight.track[tick - 1].glider
     after = flight.track[tick]
@@ -47,7 +39,7 @@ test "a point counts in free flight, and not on tow" {
 }
 
 test "a flight ends where it lands" {
-  var flight = flown(1, [])
+  var flight = after_banks(1, [])
   for _ in 0..4000 {
     flight.advance(Sky.new(1), Controls { cruise: 160, release: true })
   }
@@ -57,35 +49,25 @@ test "a flight ends where it lands" {
 }
 
 test "a pilot is told of a circling glider only within 3 km" {
-  flight = flown(1, [])
+  flight = after_banks(1, [])
   here = flight.glider.position
   near = Circler { position: here + vec(0.0, 2990.0), height: 500.0 }
   far = Circler { position: here - vec(3010.0, 0.0), height: 500.0 }
   expect flight.senses(Sky.new(1), [far, near], 0).signs.gliders == [near]
 }
 
-// Tows for 100 seconds, and then glides with its wings level until the flight is over.
-fn glided_straight(course: Course) -> Flight {
-  var flight = Flight.new(course, 0.0)
-  while not flight.is_over() {
-    flight.advance(Sky.new(1), Controls { release: flight.ticks() >= 400 })
-  }
-
-  flight
-}
-
 test "a glider that touches down just inside the finish is home" {
-  trial = glided_straight(Course { points: [vec(90_000.0, 0.0); 4] })
+  trial = straight_glide(1, 400, Course { points: [vec(90_000.0, 0.0); 4] })
   (halfway, touchdown) = (trial.track[700].glider.position, trial.glider.position)
   home = touchdown + (touchdown - halfway).normalize_or_zero() * 399.0
-  flight = glided_straight(Course { points: [halfway, halfway, halfway, home] })
+  flight = straight_glide(1, 400, Course { points: [halfway, halfway, halfway, home] })
   expect flight.glider.stage is :landed and flight.distance_left() == 0.0
   expect flight.progress.is_finished()
 }
 
 test "a flight can be had as it stood at any tick" (day: u32, banks: List<glider.Bank>, keep: u8) {
-  whole_flight = flown(day, banks)
-  for then in [flown(day, banks.first_items(keep % 8)), Flight.new(Course.new(day), 0.0)] {
+  whole_flight = after_banks(day, banks)
+  for then in [after_banks(day, banks.first_items(keep % 8)), Flight.new(Course.new(day), 0.0)] {
     again = whole_flight.until(then.ticks())
     expect again.glider == then.glider and again.track == then.track and again.gauge == then.gauge
     expect again.progress.reached == then.progress.reached

@@ -2,7 +2,8 @@ import ./geometry { distance, origin, vec }
 
 const still = Air { wind: origin, lift: 0 }
 
-fn flown(take glider: Glider, seconds: Int, controls: Controls, air: Air = still) -> Glider {
+// The glider once these controls have been held for so long.
+fn held(take glider: Glider, seconds: Int, controls: Controls, air: Air = still) -> Glider {
   for _ in 0..seconds * ticks_per_second { glider.fly(controls, air) }
   glider
 }
@@ -14,39 +15,39 @@ fn aloft(airspeed: Airspeed) -> Glider {
 test "the tug stays by the airfield, below its ceiling, until the pilot lets go" {
   controls = Controls { steering: :toward(vec(9000.0, 0.0)) }
   air = Air { wind: vec(4.5, 0.0), lift: 0 }
-  glider = flown(Glider.on_tow(origin, 1.0), each(300, 3000), controls, air)
+  glider = held(Glider.on_tow(origin, 1.0), each(300, 3000), controls, air)
   expect glider.stage is :towed and 700_000 < glider.height <= tow_ceiling
   expect glider.position.length() < 900.0
-  expect flown(glider, 1, Controls { release: true }).stage is :free
+  expect held(glider, 1, Controls { release: true }).stage is :free
 }
 
 test "letting go on the ground is a landing" {
-  expect flown(Glider.on_tow(origin, 0.0), 1, Controls { release: true }).stage is :landed
+  expect held(Glider.on_tow(origin, 0.0), 1, Controls { release: true }).stage is :landed
 }
 
 test "it glides 20 to 1 at its best, and less than half as far flat out" {
-  slow = flown(aloft(80), 2000, Controls { cruise: 80 })
-  fast = flown(aloft(160), 2000, Controls { cruise: 160 })
+  slow = held(aloft(80), 2000, Controls { cruise: 80 })
+  fast = held(aloft(160), 2000, Controls { cruise: 160 })
   expect slow.stage is :landed and 19_800.0 < slow.position.y < 20_400.0
   expect fast.stage is :landed and 9000.0 < fast.position.y < 9900.0
 }
 
 test "a circle slows the glider, drifts with the wind, and climbs in lift" {
   air = Air { wind: vec(3.0, 0.0), lift: 3000 }
-  glider = flown(aloft(110), 200, Controls { steering: :bank(each(-2, 2)) }, air)
+  glider = held(aloft(110), 200, Controls { steering: :bank(each(-2, 2)) }, air)
   expect glider.airspeed == circling_speed and glider.is_turning_hard()
   expect distance(glider.position, vec(600.0, 0.0)) < 250.0
   expect 1_330_000 < glider.height < 1_350_000
 }
 
 test "a right bank turns right, and a steeper one sinks faster" {
-  expect flown(aloft(80), 5, Controls { steering: :bank(1) }).position.x > 0.0
+  expect held(aloft(80), 5, Controls { steering: :bank(1) }).position.x > 0.0
   expect sink_rate(75, 0) < sink_rate(75, 65) < sink_rate(75, -100)
 }
 
 test "steering for a place allows for a crosswind" {
   air = Air { wind: vec(4.5, 0.0), lift: 0 }
-  glider = flown(aloft(80), 200, Controls { steering: :toward(vec(0.0, 9000.0)), cruise: 80 }, air)
+  glider = held(aloft(80), 200, Controls { steering: :toward(vec(0.0, 9000.0)), cruise: 80 }, air)
   expect glider.position.x.abs() < 25.0
 }
 

@@ -18,18 +18,15 @@ fn note(race: Race) -> Note {
 
 // Tows, circles for a while, and glides until it lands. There's a note for every tick.
 fn noted_flight(day: Int) -> (App, List<Note>) {
-  var app = App.new(day)
-  var notes: List<Note> = [note(app.race)]
-  while app.replay is none {
-    if app.race.tick == 700 { app.helm.release() }
-    if app.race.tick == 900 { app.helm.toggle_circle() }
-    if app.race.tick == 1100 { app.helm.go() }
-    app.beat()
-    notes.push(note(app.race))
+  var game = plans.let_go(day, "2:55").plus([("3:45", " "), ("4:35", "\r")]).start()
+  var notes: List<Note> = [note(game.app.race)]
+  while game.app.replay is none {
+    game.fly_to_tick(game.app.race.tick + 1)
+    notes.push(note(game.app.race))
   }
 
-  app.shows_card = false
-  (app, notes)
+  game.app.shows_card = false
+  (game.app, notes)
 }
 
 // At 25 rows, the map has 18.

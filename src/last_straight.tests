@@ -3,9 +3,10 @@ import extra/tui { Frame }
 import ./climbs { recent_climbs }
 import ./course { Course }
 import ./flight { Flight }
+import ./flying { flown_in, tow_then }
 import ./format
 import ./geometry { along, heading_of, origin, whole }
-import ./glider { Airspeed, Bank, Controls, meters_per_second, sink_rate, to_meters }
+import ./glider { Airspeed, Bank, meters_per_second, sink_rate, to_meters }
 import ./helm { Helm }
 import ./land { Land }
 import ./palette { range_color }
@@ -82,14 +83,7 @@ fn Approach.sky(self) -> Sky {
 }
 
 fn Approach.flown_on(self, course: Course) -> Flight {
-  var flight = Flight.new(course, 0.0)
-  for _ in 0..@tow_ticks { flight.advance(@sky(), Controls {}) }
-  for tick in 0..70 + @roll_ticks {
-    steering: glider.Steering = :bank(if tick < 70 { 0 } else { @bank })
-    flight.advance(@sky(), Controls { steering, cruise: @speed, release: true })
-  }
-
-  flight
+  flown_in(@sky(), course, tow_then(@tow_ticks, [(0, 70), (@bank, u8(@roll_ticks))], @speed))
 }
 
 // The three points are all where it lets go.

@@ -1,8 +1,8 @@
 // These tests read the range off the real screen, and check it by flying the real glider there.
 import ./app { App }
 import ./glider { Air, Controls, Glider }
-import ./plans
-import ./screens { Pixel, gliding, map_of, pixels_of, screen_of }
+import ./plans { gliding }
+import ./screens { Pixel, map_of, pixels_of, screen_of }
 
 // The bottom row is left out, since the scale is over it.
 fn shown_pixels(app: App) -> List<Pixel> {
@@ -76,7 +76,7 @@ test "the course stays blue round a turning point, until the glide's height is s
   var frame = Frame.new((52, 21))
   square = Course { points: [vec(0.0, 3400.0), vec(19_000.0, 3000.0), origin, origin] }
   senses = Senses {
-    ..gliding(1, 0, 0).race.player_senses(0),
+    ..App.new(1).race.player_senses(0),
     altimeter: 400.0,
     wind: origin,
     progress: course.Progress.new(square),

@@ -1,7 +1,8 @@
+import ./app { App }
 import ./geometry { vec }
-import ./plans { second_on_day_109, well_judged_on_day_72 }
+import ./plans { gliding, second_on_day_109, well_judged_on_day_72 }
 import ./play { Game, down, left, up }
-import ./screens { gliding, screen_of, text_of }
+import ./screens { screen_of, text_of }
 
 test "the needle and the figure both show the late gauge" {
   var lit_in_all = 0
@@ -22,7 +23,7 @@ test "the needle and the figure both show the late gauge" {
 }
 
 test "the wind's arrow points the way that it blows" {
-  app = gliding(1, 0, 0)
+  app = App.new(1)
   var frame = Frame.new((28, instrument_rows))
   draw_instruments(
     edit frame,
@@ -34,7 +35,7 @@ test "the wind's arrow points the way that it blows" {
 }
 
 test "the bar is blue for as much of the course as the glide covers" {
-  app = gliding(1, 0, 0)
+  app = App.new(1)
   square = course.Course {
     points: [vec(0.0, 10_400.0), vec(0.0, 20_400.0), vec(0.0, 30_400.0), vec(0.0, 40_400.0)],
   }
@@ -56,7 +57,7 @@ test "a mark slides downwind on the scope as the glider climbs, as its thermal l
 }
 
 test "the blue doesn't reach H while home is out of range" {
-  app = gliding(1, 0, 0)
+  app = App.new(1)
   var senses = Senses { ..app.race.player_senses(0), altimeter: 3000.0 }
   while senses.spare_height(110) >= 0.0 { senses.altimeter -= 10.0 }
   bar = course_bar(senses, app.helm, 57)
@@ -76,7 +77,7 @@ test "the bar is lit up to a point just when that point is rounded or in range" 
   margin: Margin,
   columns: BarWidth,
 ) {
-  app = gliding(day, 0, 0)
+  app = App.new(day)
   var progress = copy app.race.player.progress
   points = progress.course.points
   for point in points[..rounded] { progress.visit(point) }

@@ -1,5 +1,6 @@
 // Races that are flown by the keys, for other tests to share.
-import ./play { Game, Press, up }
+import ./app { App }
+import ./play { Game, Press, clock_at, up }
 
 pub data Plan { day: Int, presses: List<Press> }
 
@@ -29,6 +30,11 @@ pub fn Plan.finish(self) -> Game {
 
 // Lets go at this time, and glides along the course with no other key.
 pub fn let_go(day: Int, clock: Str) -> Plan { Plan { day, presses: [(clock, " ")] } }
+
+// The game after a tow of this many ticks, and then a glide of this many.
+pub fn gliding(day: Int, tow_ticks: Int, glide_ticks: Int) -> App {
+  let_go(day, clock_at(tow_ticks)).until(clock_at(tow_ticks + glide_ticks)).app
+}
 
 // Each of these lets go and finds a thermal, and would circle there until it landed.
 pub const climb_on_day_48 = let_go(48, "4:00").plus([("9:01", " ")])

@@ -25,18 +25,6 @@ pub fn cells_of(frame: Frame) -> List<List<Cell>> {
 // The map's part of the live screen.
 pub fn map_of(screen: [List<Cell>]) -> List<List<Cell>> { screen[1..22].map(row => copy row[..52]) }
 
-// Tows for this many ticks, and then lets go and glides for the next point.
-pub fn gliding(day: Int, tow_ticks: Int, glide_ticks: Int) -> App {
-  var app = App.new(day)
-  app.shows_card = false
-  for tick in 0..tow_ticks + glide_ticks {
-    if tick == tow_ticks { app.helm.release() }
-    if app.replay is none { app.beat() }
-  }
-
-  app
-}
-
 // A pixel is half a cell. It has no color if dots or a label cover the cell.
 pub data Pixel { place: Vec, ground: Rgb, shown: Color?, cell: Cell }
 
