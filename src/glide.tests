@@ -1,6 +1,7 @@
 // These tests check the marked range by flying the real glider, in air that doesn't rise or sink.
 import ./course { Course, Progress }
-import ./geometry { along, heading_of, origin, turn_between, vec }
+import ./flying { Flying, reaches }
+import ./geometry { along, heading_of, origin, vec }
 import ./glider { Air, Bank, Controls, Glider }
 
 type Degrees = Int where 0 <= it < 360
@@ -42,16 +43,6 @@ fn Situation.glider(self) -> Glider {
   plane
 }
 
-fn Situation.arrives_at(self, place: Vec) -> Bool {
-  var plane = @glider()
-  while plane.stage is :free {
-    if distance(plane.position, place) < 20.0 { return true }
-    plane.fly(Controls { steering: :toward(place), cruise: @cruise }, @air())
-  }
-
-  false
-}
-
 fn Situation.range(self) -> Range {
   plane = @glider()
   @glide().range(plane.position, to_meters(plane.height))
@@ -59,7 +50,8 @@ fn Situation.range(self) -> Range {
 
 test "the edge of the range can be reached" (situation: Situation, bearing: Degrees) {
   range = situation.range()
-  expect situation.arrives_at(range.center + along(F64(bearing).to_radians()) * range.radius)
+  edge = range.center + along(F64(bearing).to_radians()) * range.radius
+  expect reaches(situation.glider(), edge, situation.glide())
 }
 
 test "the hardest turns stay within the reserve" {
@@ -75,14 +67,15 @@ test "the hardest turns stay within the reserve" {
 
   range = situation.range()
   for step in 0..24 {
-    expect situation.arrives_at(range.center + along(F64(step * 15).to_radians()) * range.radius)
+    edge = range.center + along(F64(step * 15).to_radians()) * range.radius
+    expect reaches(situation.glider(), edge, situation.glide())
   }
 }
 
 test "a place well outside the range can't be reached" (situation: Situation, bearing: Degrees) {
   range = situation.range()
   beyond = range.center + along(F64(bearing).to_radians()) * (range.radius + 1500.0)
-  expect not range.has(beyond) and not situation.arrives_at(beyond)
+  expect not range.has(beyond) and not reaches(situation.glider(), beyond, situation.glide())
 }
 
 test "the disk and the glide along a leg agree" (situation: Situation, bearing: Degrees) {
@@ -127,38 +120,8 @@ test "a place close by can be reached flat out" {
   }
 
   range = situation.range()
-  expect situation.arrives_at(range.center + along(each(0.0, 0.02, 3.0, 4.5)) * range.radius)
-}
-
-// A place inside the range may be harder to reach than its edge, since it can take a whole circle
-// to get there. The player can steer for it only by banking, and a rival just names it.
-type Flying = by_hand | by_name
-
-// Works only the bank and the cruising speed, as the arrow keys do.
-fn hand_controls(plane: Glider, place: Vec, glide: Glide) -> Controls {
-  gap = distance(plane.position, place)
-  drift = glide.wind * (gap / meters_per_second(plane.airspeed))
-  turn = turn_between(plane.heading, heading_of(place - drift - plane.position))
-  is_too_close = gap < 88.0 * turn.sin().abs()
-  Controls {
-    steering: :bank(if is_too_close { 0 } else { geometry.whole(turn * 5.0).clamp(-3, 3) }),
-    cruise: if gap < 400.0 { 80 } else { glide.cruise },
-  }
-}
-
-fn reaches(start: Glider, place: Vec, glide: Glide, flying: Flying) -> Bool {
-  var plane = start
-  while plane.stage is :free {
-    if distance(plane.position, place) < 20.0 { return true }
-    controls = match flying {
-      :by_hand => hand_controls(plane, place, glide)
-      :by_name => Controls { steering: :toward(place), cruise: glide.cruise }
-    }
-
-    plane.fly(controls, Air { wind: glide.wind, lift: 0 })
-  }
-
-  false
+  edge = range.center + along(each(0.0, 0.02, 3.0, 4.5)) * range.radius
+  expect reaches(situation.glider(), edge, situation.glide())
 }
 
 // The maneuver ends at exactly this height, by one tick of violent air.
@@ -309,7 +272,7 @@ test "the range and the Glide line hold at every speed, from a hard turn the wro
       (plane, range) = (situation.glider(), situation.range())
       for bearing in 180..=250 by 5 {
         direction = along(F64(bearing).to_radians())
-        expect situation.arrives_at(range.center + direction * range.radius)
+        expect reaches(plane, range.center + direction * range.radius, situation.glide())
         for gap in [401.0, 450.0, 900.0] {
           expect shortfall(plane, plane.position + direction * gap, situation.glide()) <= 0.0
         }
