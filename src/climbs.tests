@@ -1,4 +1,5 @@
 import ./course { Course }
+import ./debrief { Debrief }
 import ./flying { Spell, flown, tow_then }
 import ./format
 import ./geometry { whole }
@@ -33,6 +34,66 @@ test "climbs come after the tow, in order, and never overlap" {
       previous = climb.last
     }
   }
+}
+
+// As the results give it, for a flight on day 1.
+fn ticks_circled(flight: Flight) -> Int { total_ticks(Debrief.of(flight, Sky.new(1)).climbs) }
+
+test "turning for the next point isn't circling" {
+  var flight = Flight.new(Course.new(1), 0.0)
+  while not flight.is_over() and flight.progress.next_point() is some(point) {
+    flight.advance(Sky.new(1), Controls {
+      steering: :toward(point),
+      release: flight.ticks() >= 1000,
+    })
+  }
+
+  expect flight.progress.reached == 2 and ticks_circled(flight) == 0
+}
+
+type Seconds = Int where 0 <= it <= 60
+
+// Flies these turns, and expects the time circled to be that of those that went all the way round.
+fn check_circling_time(turns: [(Bank, Seconds)]) {
+  // Each turn is followed by twenty seconds with the wings level.
+  var spells = List<Spell>()
+  for (bank, seconds) in turns { spells.extend([(bank, u8(seconds * 4)), (0, 80)]) }
+  flight = flown(1, tow_then(2400, spells, cruise: 80))
+  var tick = 2400, circled = 0
+  for (_, seconds) in turns {
+    var turned = 0.0
+    for _ in 0..seconds * 4 + 80 {
+      (before, after) = (flight.fix_at(tick).glider, flight.fix_at(tick + 1).glider)
+      turned += turn_between(before.heading, after.heading).abs().to_degrees()
+      tick += 1
+    }
+
+    // Rolling in and out blurs the ends of a turn, by up to two seconds and a few degrees.
+    if 350.0 < turned < 370.0 { return }
+    if turned > 360.0 { circled += seconds }
+  }
+
+  expect (ticks_circled(flight) - circled * 4).abs() <= 8 * turns.size
+}
+
+test "a whole circle counts at any bank, and less than one doesn't" {
+  set_time_limit(120s)
+  check_circling_time([(each(-3, -2, -1, 1, 2, 3), each(10, 25, 50))])
+}
+
+test "only whole circles count, in any run of turns" (turns: List<(Bank, Seconds)>) {
+  set_time_limit(120s)
+  check_circling_time(turns.first_items(4))
+}
+
+test "leveling for a moment, to move the circle, doesn't end the circling" {
+  bank: Bank = each(-3, -2, 1, 2)
+
+  // Ten seconds of turning and three of leveling, six times.
+  var spells = List<Spell>()
+  for _ in 0..6 { spells.extend([(bank, 40), (0, 12)]) }
+  flight = flown(1, tow_then(1200, spells, cruise: 80))
+  expect (ticks_circled(flight) - 75 * 4).abs() <= 8
 }
 
 // Fifteen seconds with the wings level.

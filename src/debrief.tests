@@ -1,6 +1,6 @@
 import ./climbs { total_gain, total_ticks }
 import ./course { Course }
-import ./flying { Spell, flown, straight_glide, tow_then }
+import ./flying { flown, straight_glide, tow_then }
 import ./geometry { vec }
 import ./glider { Controls }
 import ./format
@@ -223,63 +223,6 @@ test "climbing in wide circles is circling, and doesn't miss the thermal" {
   debrief = Debrief.of(flight, sky)
   expect total_gain(debrief.climbs) > 80.0
   expect debrief.misses.all(miss => distance(miss.center, core) > 300.0)
-}
-
-test "turning for the next point isn't circling" {
-  var flight = Flight.new(Course.new(1), 0.0)
-  while not flight.is_over() and flight.progress.next_point() is some(point) {
-    flight.advance(Sky.new(1), Controls {
-      steering: :toward(point),
-      release: flight.ticks() >= 1000,
-    })
-  }
-
-  expect flight.progress.reached == 2 and total_ticks(Debrief.of(flight, Sky.new(1)).climbs) == 0
-}
-
-type Seconds = Int where 0 <= it <= 60
-
-// Flies these turns, and expects the time circled to be that of those that went all the way round.
-fn check_circling_time(turns: [(glider.Bank, Seconds)]) {
-  // Each turn is followed by twenty seconds with the wings level.
-  var spells = List<Spell>()
-  for (bank, seconds) in turns { spells.extend([(bank, u8(seconds * 4)), (0, 80)]) }
-  flight = flown(1, tow_then(2400, spells, cruise: 80))
-  var tick = 2400, circled = 0
-  for (_, seconds) in turns {
-    var turned = 0.0
-    for _ in 0..seconds * 4 + 80 {
-      (before, after) = (flight.fix_at(tick).glider, flight.fix_at(tick + 1).glider)
-      turned += turn_between(before.heading, after.heading).abs().to_degrees()
-      tick += 1
-    }
-
-    // Rolling in and out blurs the ends of a turn, by up to two seconds and a few degrees.
-    if 350.0 < turned < 370.0 { return }
-    if turned > 360.0 { circled += seconds }
-  }
-
-  expect (total_ticks(Debrief.of(flight, Sky.new(1)).climbs) - circled * 4).abs() <= 8 * turns.size
-}
-
-test "a whole circle counts at any bank, and less than one doesn't" {
-  set_time_limit(120s)
-  check_circling_time([(each(-3, -2, -1, 1, 2, 3), each(10, 25, 50))])
-}
-
-test "only whole circles count, in any run of turns" (turns: List<(glider.Bank, Seconds)>) {
-  set_time_limit(120s)
-  check_circling_time(turns.first_items(4))
-}
-
-test "leveling for a moment, to move the circle, doesn't end the circling" {
-  bank: glider.Bank = each(-3, -2, 1, 2)
-
-  // Ten seconds of turning and three of leveling, six times.
-  var spells = List<Spell>()
-  for _ in 0..6 { spells.extend([(bank, 40), (0, 12)]) }
-  flight = flown(1, tow_then(1200, spells, cruise: 80))
-  expect (total_ticks(Debrief.of(flight, Sky.new(1)).climbs) - 75 * 4).abs() <= 8
 }
 
 // What a glider climbs at in a circle about this place, in the sky's own lift.
