@@ -1,7 +1,10 @@
 // Helpers for tests that play the game by its keys. A Session runs the view with no terminal.
 import extra/term_ui as ui
 import ./app { App }
-import ./geometry { whole }
+import ./geometry { heading_of, turn_between, whole }
+import ./glider { Controls }
+import ./pilot { Pilot }
+import ./senses { Senses }
 import ./view
 
 pub const escape = "\x1b"
@@ -90,3 +93,27 @@ pub fn Game.fly_to_tick(edit self, end: Int) {
 
 // Flies on to the results.
 pub fn Game.fly_out(edit self) { @fly_to_tick(Int.max_value()) }
+
+// Works the player's controls a step at a time, toward what a rival would do.
+fn imitate(edit app: App, wanted: Controls, senses: Senses) {
+  if wanted.release { app.helm.release() }
+  app.helm.change_cruise((wanted.cruise - app.helm.cruise) / 10)
+  bank = match wanted.steering {
+    :bank(bank) => bank
+    :toward(place) if place == senses.progress.next_point() => return app.helm.go()
+    :toward(place) => {
+      turn = turn_between(senses.heading, heading_of(place - senses.position))
+      whole(turn * 3.0).clamp(-2, 2)
+    }
+  }
+
+  for _ in 0..2 { app.helm.lean((bank - (app.helm.bank else 0)).sign()) }
+}
+
+// Flies by the player's controls, as this rival would.
+pub fn Game.fly_a_second(edit self, edit mind: Pilot) {
+  senses = @app.race.player_senses(pilot.remembered_ticks)
+  wanted = mind.decide(senses)
+  @skip(4)  // A quarter of a second to react, at the usual pace.
+  imitate(edit @app, wanted, senses)
+}

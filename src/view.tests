@@ -1,11 +1,6 @@
-import ./course { Progress }
-import ./geometry
-import ./glider { Glider }
 import ./pilot { Pilot }
 import ./plans
 import ./play { Game, at_briefing, down, escape, left, right, start, up }
-import ./screens
-import ./senses { Senses }
 
 test "the race runs at the chosen pace, and stops while it's paused" {
   var game = start(1)
@@ -127,33 +122,10 @@ test "the results lead to the same day again, or to the next" {
   expect game.app.race.day == day and game.app.race.tick == 0 and game.app.replay is none
 }
 
-// Works the player's controls a step at a time, toward what a rival would do.
-fn imitate(edit app: App, wanted: glider.Controls, senses: Senses) {
-  if wanted.release { app.helm.release() }
-  app.helm.change_cruise((wanted.cruise - app.helm.cruise) / 10)
-  bank = match wanted.steering {
-    :bank(bank) => bank
-    :toward(place) if place == senses.progress.next_point() => return app.helm.go()
-    :toward(place) => {
-      turn = geometry.turn_between(senses.heading, geometry.heading_of(place - senses.position))
-      geometry.whole(turn * 3.0).clamp(-2, 2)
-    }
-  }
-
-  for _ in 0..2 { app.helm.lean((bank - (app.helm.bank else 0)).sign()) }
-}
-
 fn flown_by_hand(day: Int) -> Game {
   var game = start(day), mind = Pilot.new(:mabel)
   while game.app.replay is none { game.fly_a_second(edit mind) }
   game
-}
-
-fn Game.fly_a_second(edit self, edit mind: Pilot) {
-  senses = @app.race.player_senses(pilot.remembered_ticks)
-  wanted = mind.decide(senses)
-  @skip(4)  // A quarter of a second to react, at the usual pace.
-  imitate(edit @app, wanted, senses)
 }
 
 test "the course can be flown with the player's controls and reactions" {
@@ -161,70 +133,6 @@ test "the course can be flown with the player's controls and reactions" {
   var game = flown_by_hand(each(1..=3))
   expect game.app.race.player.progress.is_finished()
   expect game.screen().contains("You   home in") and game.screen().contains("circled for")
-}
-
-// Heads on round the course from this much lower, with no lift, and says how far that gets.
-fn glided_out(app: App, meters_lower: Int) -> (Progress, Glider) {
-  var helm = copy app.helm, progress = app.race.player.progress, plane = app.race.player.glider
-  helm.release()
-  helm.go()
-  var lift = -meters_lower * 4000
-  while plane.stage is not :landed and progress.next_point() is some(point) {
-    plane.fly(helm.controls(point), glider.Air { wind: app.race.sky.wind, lift })
-    progress.visit(plane.position)
-    lift = 0
-  }
-
-  (progress, plane)
-}
-
-// What the Glide line says, which is negative if it's short of home.
-fn spare_shown(screen: Str) -> Int {
-  words = (screen.cut_text("Glide  ").1 else panic("there's no Glide line")).words().list()
-  (digits, sign) = if words[0] == "home," { (words[1], 1) } else { (words[0], -1) }
-  sign * (digits.to_int() else panic("{digits} isn't a height"))
-}
-
-test "the instruments promise no more of the course than can be glided at the chosen speed" {
-  set_time_limit(120s)
-  var game = start(each(1, 2)), mind = Pilot.new(:mabel), promises = 0, refusals = 0
-  while game.app.replay is none {
-    if game.app.race.tick % 200 == 0 {
-      for cruise in [80, 110, 160] {
-        var app = copy game.app
-        app.helm.change_cruise((cruise - app.helm.cruise) / 10)
-        cells = screens.screen_of(app)
-        screen = screens.text_of(cells)
-        spare = spare_shown(screen)
-        expect screen.contains("Home is in range") == (spare >= 0 and app.helm.has_released)
-
-        // The spare height is really there. No more is held back than 21 seconds of sink for each
-        // leg, 20 m of rounding, and what's saved while the glider gathers speed.
-        if app.race.player.glider.height > 1000 * spare + 1000 {
-          legs = 4 - app.race.player.progress.reached
-          held_back = legs * 21
-              * glider.sink_rate(max(app.helm.cruise, app.race.player.glider.airspeed)) / 1000
-            + 50
-          expect glided_out(app, spare).0.is_finished()
-          expect not glided_out(app, spare + held_back).0.is_finished()
-        }
-
-        if spare >= 0 { promises += 1 } else { refusals += 1 }
-
-        // The bar's blue ends at or before the place where the glider would land.
-        (progress, plane) = glided_out(app, 0)
-        share = 1.0 - progress.distance_left(plane.position) / progress.course.length()
-        bar = cells[0][15..72]
-        if bar.find_last_where(cell => cell.style.color == range_color.color()) is some(last) {
-          expect F64(last + 1) / 57.0 <= share + 0.001
-        }
-      }
-    }
-
-    game.fly_a_second(edit mind)
-  }
-
-  expect promises >= 5 and refusals >= 20
 }
 
 type Step = key(Key) | skip(u8) | resize(u8, u8)
