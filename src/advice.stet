@@ -32,15 +32,17 @@ fn judge(best: FinalGlide?, finish: Size?) -> Advice {
 // The glide that's home soonest, and of equals the earliest.
 fn best_glide(flight: Flight, sky: Sky) -> FinalGlide? {
   // It sets aside the usual height for a turn, even on the last straight.
-  claim before Glide.spare_height(used, _, _) { not used.is_last_straight }
+  claim before Glide.spare_height(_, route, _) { route is :with_turns(_) }
 
   speeds = cruising_speeds()
   var best: FinalGlide? = none
   for start in 0..flight.ticks() by ticks_between_tries {
     if best is some(glide) and glide.finish <= start { break }
     if flight.track[start].glider.stage is :towed { continue }
-    cruise =
-      speeds.last_where(speed => flight.had_home_in_range(start, sky.wind, speed)) else continue
+    cruise = speeds.last_where(speed => {
+      flight.way_home_at(start, sky.wind, speed).spare_with_turns() >= 0.0
+    }) else continue
+
     finish = glide_home(flight.until(start), sky, cruise) else continue
     if best is some(glide) and glide.finish <= finish { continue }
     best = FinalGlide { start, cruise, finish }

@@ -83,7 +83,7 @@ fn find_misses(flight: Flight, sky: Sky, climbs: [Climb]) -> List<Miss> {
 // A climb is no use with home in range, or behind a tug that climbs as well.
 fn was_right_to_pass(flight: Flight, tick: Size, wind: Vec, climb: F64) -> Bool {
   fix = flight.track[tick]
-  flight.was_shown_home(tick, wind)
+  flight.way_home_at(tick, wind, fix.controls.cruise).spare_on_glide_line() >= 0.0
     or (fix.glider.stage is :towed and to_meters(glider.tow_climb(fix.glider.height)) >= climb)
 }
 

@@ -129,7 +129,7 @@ fn plain_rate_at(flight: Flight, tick: Int) -> F64? {
 
 // What the live Glide line says.
 fn says_home(flight: Flight, sky: Sky, cruise: glider.Airspeed) -> Bool {
-  flight.senses(sky, [], 0).shown_spare_height(cruise) >= 0.0
+  flight.senses(sky, [], 0).way_home(cruise).spare_on_glide_line() >= 0.0
 }
 
 test "the misses are just those that the rule names, each where it was closest" {

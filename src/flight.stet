@@ -1,13 +1,14 @@
 // One glider's race, from takeoff until it finishes or lands, with a record of every tick.
 import ./course { Course, Progress, point_count, zone_radius }
 import ./gauge { Gauge, average_ticks, lag_ticks }
-import ./geometry { Vec, along, distance, heading_of, origin, turn_between, whole }
+import ./geometry { Vec, distance, heading_of, origin, turn_between, whole }
 import ./glide { Glide }
 import ./glider { Air, Airspeed, Controls, Glider, tick_seconds, ticks_per_second, to_meters }
 import ./lookout { look_around }
 import ./senses { Mark, Senses }
 import ./signs { Circler }
 import ./sky { Sky }
+import ./way_home { WayHome }
 
 // The glider after a tick, how fast it climbed during that tick, in meters a second, how many
 // points it had reached, and the controls that flew it.
@@ -157,32 +158,20 @@ pub fn Flight.was_on_last_straight(self, tick: Size, wind: Vec) -> Bool {
   fix = @track[tick]
   (plane, home) = (fix.glider, point_count - 1)
   if fix.reached != home or plane.is_banked() { return false }
-  velocity = along(plane.heading) * glider.meters_per_second(plane.airspeed) + wind
+  velocity = glider.ground_velocity(plane.heading, plane.airspeed, wind)
   to_home = @progress.course.points[home] - plane.position
   turn_between(heading_of(velocity), heading_of(to_home)).abs().to_degrees() <= 10.0
 }
 
-// Whether the Glide line said home at a tick.
-pub fn Flight.was_shown_home(self, tick: Size, wind: Vec) -> Bool {
+// The way home as the pilot's Senses had it at a tick.
+pub fn Flight.way_home_at(self, tick: Size, wind: Vec, cruise: Airspeed) -> WayHome {
   fix = @track[tick]
-  is_last_straight = @was_on_last_straight(tick, wind)
-  @gets_home(fix, Glide {
-    wind,
-    airspeed: fix.glider.airspeed,
-    cruise: fix.controls.cruise,
-    is_last_straight,
-  })
-}
-
-// Whether home was in range at a tick, at this cruising speed, with height set aside for each turn.
-pub fn Flight.had_home_in_range(self, tick: Size, wind: Vec, cruise: Airspeed) -> Bool {
-  fix = @track[tick]
-  @gets_home(fix, Glide { wind, airspeed: fix.glider.airspeed, cruise })
-}
-
-fn Flight.gets_home(self, fix: Fix, glide: Glide) -> Bool {
-  legs = @progress.course.legs_from(fix.glider.position, fix.reached)
-  glide.spare_height(legs, altimeter(fix.glider)) >= 0.0
+  WayHome {
+    glide: Glide { wind, airspeed: fix.glider.airspeed, cruise },
+    altimeter: altimeter(fix.glider),
+    legs: @progress.course.legs_from(fix.glider.position, fix.reached),
+    is_on_last_straight: @was_on_last_straight(tick, wind),
+  }
 }
 
 // Each mark is where the glider was. The last ten tell nothing of the air, and the others nothing

@@ -37,10 +37,11 @@ test "a place well outside the range can't be reached" (situation: Situation, be
 test "the disk and the glide along a leg agree" (situation: Situation, bearing: Degrees) {
   glide = situation.glide()
   direction = along(F64(bearing).to_radians())
-  edge = direction * glide.distance_along([direction * 99_000.0], F64(situation.height))
+  edge =
+    direction * glide.distance_along(:with_turns([direction * 99_000.0]), F64(situation.height))
   range = glide.range(origin, F64(situation.height))
   expect distance(range.center, edge).is_near(range.radius, 0.001)
-  expect glide.spare_height([edge], F64(situation.height)).is_near(0.0, 0.001)
+  expect glide.spare_height(:with_turns([edge]), F64(situation.height)).is_near(0.0, 0.001)
 }
 
 test "the range is longer downwind, and is nothing on the ground" {
@@ -143,6 +144,8 @@ test "a place 200 m to the side can be reached from 120 m up, flat out" {
 test "below 70 m, neither the disk nor the way along a leg is marked" {
   glide = Glide { wind: vec(4.0, 0.0), airspeed: 80, cruise: 80 }
   legs = [vec(5000.0, 0.0)]
-  expect glide.range(origin, 69.0).radius == 0.0 and glide.distance_along(legs, 69.0) == 0.0
-  expect glide.range(origin, 70.0).radius > 900.0 and glide.distance_along(legs, 70.0) > 1000.0
+  expect glide.range(origin, 69.0).radius == 0.0
+    and glide.distance_along(:with_turns(legs), 69.0) == 0.0
+  expect glide.range(origin, 70.0).radius > 900.0
+    and glide.distance_along(:with_turns(legs), 70.0) > 1000.0
 }

@@ -19,6 +19,7 @@ import ./play { Game, left, right }
 import ./screens { screen_of, text_of }
 import ./situations { Degrees, Situation, WindTenths }
 import ./sky { Sky }
+import ./way_home { WayHome }
 
 fn Game.is_blue_to_home(self) -> Bool {
   bar = screen_of(@app)[0]
@@ -109,9 +110,9 @@ fn check_approach(approach: Approach) {
 
   // The line sets aside 20 m on the last straight, and otherwise as much as the rivals do.
   is_on_last_straight = -10 <= approach.off_track < 10 and flight.glider.pull.abs() < 35
-  usual_allowance = -senses.glide(helm.cruise).spare_height([origin], 0.0)
+  usual_allowance = -senses.glide(helm.cruise).spare_height(:with_turns([origin]), 0.0)
   freed = if is_on_last_straight { usual_allowance - 20.0 } else { 0.0 }
-  spare = whole(((senses.spare_height(helm.cruise) + freed) / 10.0).floor()) * 10
+  spare = whole(((senses.way_home(helm.cruise).spare_with_turns() + freed) / 10.0).floor()) * 10
   var frame = Frame.new((28, panel.instrument_rows))
   panel.draw_instruments(edit frame, senses, recent_climbs(flight), helm)
   words = if spare >= 0 { "home, {spare} m spare" } else { "{-spare} m short of home" }
@@ -225,7 +226,7 @@ test "the instruments promise no more of the course than can be glided at the ch
 
 test "no height to spare is enough to round every point" (situation: Situation, day: u32) {
   var progress = Progress.new(Course.new(day))
-  needed = -situation.glide().spare_height(progress.legs_from(origin), 0.0)
+  needed = -situation.glide().spare_height(:with_turns(progress.legs_from(origin)), 0.0)
   heading = F64(situation.heading).to_radians()
   var plane = Glider.on_tow(origin, heading, whole(needed * 1000.0))
   while plane.stage is not :landed and progress.next_point() is some(point) {
@@ -238,10 +239,11 @@ test "no height to spare is enough to round every point" (situation: Situation, 
 }
 
 // How much more height it takes to get home than the Glide line says, if home is the next point.
-fn shortfall(start: Glider, home: Vec, glide: Glide) -> F64 {
+fn shortfall(start: Glider, home: Vec, glide: Glide, is_on_last_straight: Bool = false) -> F64 {
   var plane = start, progress = Progress.new(Course { points: [home; 4] })
   for _ in 0..3 { progress.visit(home) }
-  promised = -glide.spare_height(progress.legs_from(plane.position), 0.0)
+  legs = progress.legs_from(plane.position)
+  promised = -WayHome { glide, altimeter: 0.0, legs, is_on_last_straight }.spare_on_glide_line()
   while plane.stage is :free and not progress.is_finished() {
     plane.fly(
       Controls { steering: :toward(home), cruise: glide.cruise },
@@ -321,12 +323,13 @@ test "20 m is enough on the last straight, at every speed and in every wind" {
       swerve: 3,
     }
 
-    (plane, glide) = (situation.glider(), Glide { ..situation.glide(), is_last_straight: true })
+    (plane, glide) = (situation.glider(), situation.glide())
     track = heading_of(along(plane.heading) * meters_per_second(plane.airspeed) + glide.wind)
     for degrees in [-10.0, 10.0] {
       direction = along(track + degrees.to_radians())
       for gap in [401.0, 450.0, 600.0, 900.0, 9000.0] {
-        expect shortfall(plane, plane.position + direction * gap, glide) <= 0.0
+        home = plane.position + direction * gap
+        expect shortfall(plane, home, glide, is_on_last_straight: true) <= 0.0
       }
     }
   }

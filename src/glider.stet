@@ -78,7 +78,7 @@ pub fn Glider.fly(edit self, controls: Controls, air: Air) {
 
   speed = meters_per_second(@airspeed)
   @heading = (@heading + F64(@pull) / 100.0 * gravity / speed * tick_seconds).floor_mod(tau)
-  @position = @position + (along(@heading) * speed + air.wind) * tick_seconds
+  @position = @position + ground_velocity(@heading, @airspeed, air.wind) * tick_seconds
 
   own_climb = if is_towed { tow_climb(@height) } else { -sink_rate(@airspeed, @pull) }
   @height = max(@height + (air.lift + own_climb).floor_div(ticks_per_second), 0)
@@ -97,6 +97,11 @@ pub fn sink_rate(airspeed: Airspeed, pull: Pull = 0) -> Int {
 pub fn tow_climb(height: Int) -> Int { (tow_ceiling - height) / 160 }
 
 pub fn meters_per_second(airspeed: Airspeed) -> F64 { F64(airspeed) / 3.6 }
+
+// In meters a second.
+pub fn ground_velocity(heading: F64, airspeed: Airspeed, wind: Vec) -> Vec {
+  along(heading) * meters_per_second(airspeed) + wind
+}
 
 pub fn to_meters(millimeters: Int) -> F64 { F64(millimeters) / 1000.0 }
 

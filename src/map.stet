@@ -113,10 +113,9 @@ pub fn draw_birds(edit picture: Picture, flock: Circler, time: F64) {
 
 // The rest of the course, in the range's color for as far as the glide goes.
 fn draw_route(edit picture: Picture, senses: Senses, cruise: Airspeed) {
-  legs = senses.progress.legs_from(senses.position)
-  var from = senses.position
-  var glide_left = senses.shown_glide(cruise).distance_along(legs, senses.altimeter)
-  for leg in legs {
+  way = senses.way_home(cruise)
+  var from = senses.position, glide_left = way.distance_on_glide_line()
+  for leg in way.legs {
     covered = glide_left.clamp(0.0, leg.length())
     glide_end = from + leg.normalize_or_zero() * covered
     if covered < leg.length() { picture.line(glide_end, from + leg, course_color, 4) }
@@ -144,7 +143,7 @@ pub fn draw_trail(edit picture: Picture, trail: [Mark]) {
 
 // A short line shows the way that the glider is going over the ground.
 fn draw_nose(edit picture: Picture, senses: Senses) {
-  velocity = along(senses.heading) * glider.meters_per_second(senses.airspeed) + senses.wind
+  velocity = glider.ground_velocity(senses.heading, senses.airspeed, senses.wind)
   tip = senses.position + velocity.normalize_or_zero() * (4.0 * picture.pixel_side)
   picture.line(senses.position, tip, white)
 }

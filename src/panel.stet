@@ -98,7 +98,7 @@ fn steering(senses: Senses, helm: Helm) -> List<Run> {
 }
 
 fn final_glide(senses: Senses, helm: Helm) -> Run {
-  spare = whole((senses.shown_spare_height(helm.cruise) / 10.0).floor()) * 10
+  spare = whole((senses.way_home(helm.cruise).spare_on_glide_line() / 10.0).floor()) * 10
   if spare >= 0 {
     run("home, {spare} m spare", range_color, true)
   } else {
@@ -110,13 +110,13 @@ fn final_glide(senses: Senses, helm: Helm) -> Run {
 // cells end where its point is reached, and the point's initial comes after them.
 pub fn course_bar(senses: Senses, helm: Helm, columns: Int) -> List<Run> {
   (route, reached) = (senses.progress.course, senses.progress.reached)
-  legs = senses.progress.legs_from(senses.position)
-  in_range = senses.shown_glide(helm.cruise).distance_along(legs, senses.altimeter)
+  way = senses.way_home(helm.cruise)
+  in_range = way.distance_on_glide_line()
   var bar = List<Run>(), along = 0.0, to_point = 0.0
   for index, whole_leg in course.Progress.new(route).legs_from(origin) {
     along += whole_leg.length()
     cells = max(whole(along / route.length() * F64(columns)) - 1 - bar.size, 0)
-    left = if index < reached { 0.0 } else { legs[index - reached].length() }
+    left = if index < reached { 0.0 } else { way.legs[index - reached].length() }
     to_point += left
 
     // A later leg's length depends on where the zone before it will be entered.
@@ -191,7 +191,7 @@ pub fn advice(senses: Senses, helm: Helm) -> Text {
   }
 
   is_circling = (helm.bank else 0).abs() >= 2
-  if senses.shown_spare_height(helm.cruise) >= 0.0 {
+  if senses.way_home(helm.cruise).spare_on_glide_line() >= 0.0 {
     "Home is in range. Enter goes for it, and ↑ trades spare height for speed."
   } else if is_circling and senses.altimeter > senses.cloud_base - 120.0 {
     "The lift ends at the clouds. Enter heads on."

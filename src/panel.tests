@@ -59,7 +59,7 @@ test "a mark slides downwind on the scope as the glider climbs, as its thermal l
 test "the blue doesn't reach H while home is out of range" {
   app = App.new(1)
   var senses = Senses { ..app.race.player_senses(0), altimeter: 3000.0 }
-  while senses.spare_height(110) >= 0.0 { senses.altimeter -= 10.0 }
+  while senses.way_home(110).spare_with_turns() >= 0.0 { senses.altimeter -= 10.0 }
   bar = course_bar(senses, app.helm, 57)
   expect bar[56].text == "H" and bar[55].style != ink(range_color)
 }
@@ -87,7 +87,7 @@ test "the bar is lit up to a point just when that point is rounded or in range" 
   // The height is about what it takes to glide to one of the points that are left.
   on_ground = Senses { ..app.race.player_senses(0), position, progress }
   (glide, legs) = (on_ground.glide(110), progress.legs_from(position))
-  needed = -glide.spare_height(legs.first_items(goal + 1), 0.0)
+  needed = -glide.spare_height(:with_turns(legs.first_items(goal + 1)), 0.0)
   altimeter = max(needed.floor() + F64(margin), 70.0)
   bar = course_bar(Senses { ..on_ground, altimeter }, app.helm, columns)
   expect bar.size == columns and bar[columns - 1].text == "H"
@@ -96,7 +96,7 @@ test "the bar is lit up to a point just when that point is rounded or in range" 
       else panic("a point is missing")
     if index < rounded {
       expect bar[..at].all(cell => cell.text != "─" and cell.style != ink(range_color))
-    } else if glide.spare_height(legs[..index - rounded + 1], altimeter) >= 0.0 {
+    } else if glide.spare_height(:with_turns(legs[..index - rounded + 1]), altimeter) >= 0.0 {
       expect bar[at - 1].style == ink(range_color) and bar[..at].all(cell => cell.text != "─")
     } else {
       expect bar[at - 1..].all(cell => cell.text != "━")

@@ -33,7 +33,7 @@ pub fn Pilot.new(rival: Rival) -> Pilot { Pilot { rival } }
 
 pub fn Pilot.decide(edit self, senses: Senses) -> Controls uses nothing {
   // Rivals set aside the usual height for a turn, even on the last straight.
-  claim before Glide.spare_height(used, _, _) { not used.is_last_straight }
+  claim before Glide.spare_height(_, route, _) { route is :with_turns(_) }
 
   if senses.stage is :towed {
     @plan = :settling(senses.time)
@@ -94,13 +94,13 @@ fn Pilot.wants_to_go(self, senses: Senses, seconds_here: F64) -> Bool {
   is_weak = seconds_here > 60.0 and senses.average < 0.8 * @least_climb(senses)
   is_weak
     or senses.altimeter > senses.cloud_base - 110.0
-    or senses.spare_height(@rival.cruise) > @rival.margin
+    or senses.way_home(@rival.cruise).spare_with_turns() > @rival.margin
 }
 
 // The fastest speed that gets home with no more lift, if any does.
 fn Pilot.final_glide_speed(self, senses: Senses) -> Airspeed? {
   speeds: [Airspeed; 7] = [160, 145, 130, 120, 110, 100, 90]
-  speeds.first_where(speed => senses.spare_height(speed) > @rival.margin / 2.0)
+  speeds.first_where(speed => senses.way_home(speed).spare_with_turns() > @rival.margin / 2.0)
 }
 
 // Where the signs suggest lift that's worth the detour.
@@ -115,7 +115,7 @@ fn Pilot.best_prospect(self, senses: Senses, point: Vec) -> Vec? {
   }
 
   for (seen, height) in sightings(senses) {
-    arrival = senses.glide(85).spare_height([seen - here], senses.altimeter)
+    arrival = senses.glide(85).spare_height(:with_turns([seen - here]), senses.altimeter)
 
     // The column leans, so the lift is upwind of a sign that's higher up.
     prospect = seen - senses.wind * ((height - arrival) / @rival.guessed_rise)

@@ -31,7 +31,7 @@ test "the rivals soar round the course on most days, in about twenty minutes" {
 test "the tow alone isn't enough to get round" {
   var race = after_ticks(each(1..=3), 2000, Controls {})
   senses = race.player_senses(0)
-  expect senses.stage is :towed and senses.spare_height(each(80, 90)) < 0.0
+  expect senses.stage is :towed and senses.way_home(each(80, 90)).spare_with_turns() < 0.0
 }
 
 test "a rival flies just as the player would with the same controls" {

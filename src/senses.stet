@@ -6,6 +6,7 @@ import ./geometry { Vec }
 import ./glide { Glide }
 import ./glider { Airspeed, Stage }
 import ./signs { Signs }
+import ./way_home { WayHome }
 
 // A pilot's rule of thumb for how fast a column grows upward, and so for how far it leans.
 pub const usual_rise = 4.2
@@ -39,22 +40,15 @@ pub data Senses {
   signs: Signs,
 }
 
-// This always sets aside height for a turn, as the disk and the rivals do.
 pub fn Senses.glide(self, cruise: Airspeed) -> Glide {
   Glide { wind: @wind, airspeed: @airspeed, cruise }
 }
 
-// The height to spare at the finish, after gliding round every point that's left.
-pub fn Senses.spare_height(self, cruise: Airspeed) -> F64 {
-  @glide(cruise).spare_height(@progress.legs_from(@position), @altimeter)
-}
-
-// The glide that the player is shown along the course, on the Glide line, the bar and the route.
-pub fn Senses.shown_glide(self, cruise: Airspeed) -> Glide {
-  Glide { ..@glide(cruise), is_last_straight: @is_on_last_straight }
-}
-
-// The height to spare that the Glide line gives, before it's rounded.
-pub fn Senses.shown_spare_height(self, cruise: Airspeed) -> F64 {
-  @shown_glide(cruise).spare_height(@progress.legs_from(@position), @altimeter)
+pub fn Senses.way_home(self, cruise: Airspeed) -> WayHome {
+  WayHome {
+    glide: @glide(cruise),
+    altimeter: @altimeter,
+    legs: @progress.legs_from(@position),
+    is_on_last_straight: @is_on_last_straight,
+  }
 }

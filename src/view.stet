@@ -6,7 +6,7 @@ import ./app { App, Pace }
 import ./cards
 import ./climbs { recent_climbs }
 import ./format
-import ./glide { Glide }
+import ./glide { Glide, Route }
 import ./glider
 import ./helm
 import ./hindsight
@@ -107,13 +107,18 @@ fn cockpit(app: App) {
 
   // Along the course, and never for the disk, it also matters whether this is the last straight.
   spec is_last_straight = app.race.player.was_on_last_straight(app.race.player.ticks(), glide.wind)
-  spec shown = Glide { ..glide, is_last_straight }
-  claim before Glide.spare_height(used, legs, height) {
-    identical(used, shown) and identical(legs, legs_left) and identical(height, known.altimeter)
+  spec shown = if is_last_straight {
+    Route.last_straight([legs_left[0]])
+  } else {
+    :with_turns(legs_left)
   }
 
-  claim before Glide.distance_along(used, legs, height) {
-    identical(used, shown) and identical(legs, legs_left) and identical(height, known.altimeter)
+  claim before Glide.spare_height(used, route, height) {
+    identical(used, glide) and identical(route, shown) and identical(height, known.altimeter)
+  }
+
+  claim before Glide.distance_along(used, route, height) {
+    identical(used, glide) and identical(route, shown) and identical(height, known.altimeter)
   }
 
   senses = app.race.player_senses(map.trail_ticks)
