@@ -4,10 +4,11 @@ import ./climbs { average_rate, total_ticks }
 import ./debrief { Debrief }
 import ./format
 import ./geometry { whole }
+import ./layout { run }
 import ./palette { climb_color, course_color, gray, range_color, white }
-import ./panel { run }
 import ./picture { rgb }
 import ./race { Placing, Race }
+import ./scoreboard
 
 pub const width = 74
 
@@ -58,7 +59,7 @@ pub fn results(race: Race, debrief: Debrief, real_result: Placing?) -> List<List
     [[run(verdict(race.placing()), white, true)]]
   }
 
-  heading + [[]] + panel.standing_rows(race.standings()) + [
+  heading + [[]] + scoreboard.lines(race.standings()) + [
     [],
     [run("You let go at {whole(debrief.release_height)} m, and {circling(debrief)}.")],
     [run(misses(debrief), white)],

@@ -8,10 +8,11 @@ import ./gauge
 import ./geometry { Vec, distance, origin, vec, whole }
 import ./glide { Glide }
 import ./glider { to_meters }
+import ./layout { run }
 import ./lookout { look_around }
 import ./map
 import ./palette { black, climb_color, gray, white }
-import ./panel { run }
+import ./panel
 import ./picture { Picture, Rgb, rgb }
 import ./race { Race }
 import ./replay { Refusal, Replay }

@@ -7,7 +7,7 @@ import ./pilot { Rival }
 pub const white = rgb(255, 255, 255)
 pub const black = rgb(0, 0, 0)
 pub const gray = rgb(150, 158, 168)
-pub const panel = rgb(20, 24, 32)
+pub const background = rgb(20, 24, 32)
 pub const course_color = rgb(255, 140, 235)
 pub const bird_color = rgb(255, 225, 170)
 pub const range_color = rgb(110, 230, 255)
@@ -53,9 +53,9 @@ pub fn climb_color(climb: F64) -> Rgb {
   color
 }
 
-// For text on the panel's background.
+// For all text that isn't part of a picture.
 pub fn ink(color: Rgb, bold: Bool = false) -> Style {
-  Style { color: color.color(), background: panel.color(), bold }
+  Style { color: color.color(), background: background.color(), bold }
 }
 
 expect climb_color(-9.0) == rgb(60, 110, 255) and climb_color(1.5) == rgb(250, 240, 70)

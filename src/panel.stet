@@ -6,10 +6,10 @@ import ./course { PointIndex, point_name }
 import ./format
 import ./geometry { Vec, heading_of, origin, whole }
 import ./helm { Helm }
+import ./layout { put_rows, run }
 import ./map
-import ./palette { climb_color, course_color, gray, ink, range_color, white }
-import ./picture { Picture, Rgb, rgb }
-import ./race { Standing }
+import ./palette { climb_color, course_color, gray, range_color, white }
+import ./picture { Picture, rgb }
 import ./senses { Mark, Senses }
 
 pub const instrument_rows = 9
@@ -18,19 +18,6 @@ pub const instrument_rows = 9
 pub const scope_ticks = 140
 
 const unlit = rgb(62, 68, 82)
-
-pub fn run(text: Str, color: Rgb = gray, bold: Bool = false) -> Run {
-  Run { text, style: ink(color, bold) }
-}
-
-pub fn clear(edit frame: Frame) {
-  for row in 0..frame.rows { frame.put(0, row, " ".repeat(frame.columns), ink(gray)) }
-}
-
-pub fn put_rows(edit frame: Frame, rows: [List<Run>]) {
-  clear(edit frame)
-  for index, runs in rows { frame.put_row(1, index, runs) }
-}
 
 pub fn draw_instruments(edit frame: Frame, senses: Senses, recent: RecentClimbs, helm: Helm) {
   wind_speed = whole(senses.wind.length() * 3.6)
@@ -166,18 +153,6 @@ pub fn scope_center(trail: [Mark], position: Vec, wind: Vec) -> Vec {
   }
 
   position + offset.normalize_or_zero() * min(offset.length(), 90.0)
-}
-
-pub fn standing_rows(standings: [Standing]) -> List<List<Run>> {
-  List.filled_by(standings.size, index => {
-    standing = standings[index]
-    color = palette.pilot_color(standing.rival)
-    [
-      run("{index + 1} "),
-      run(format.pilot_name(standing.rival).pad_end(6), color, standing.rival is none),
-      run(format.outcome(standing.outcome), if standing.rival is none { white } else { gray }),
-    ]
-  })
 }
 
 // One line on what matters most just now.

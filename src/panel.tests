@@ -1,5 +1,6 @@
 import ./app { App }
 import ./geometry { vec }
+import ./palette { ink }
 import ./plans { gliding, second_on_day_109, well_judged_on_day_72 }
 import ./play { Game, down, left, up }
 import ./screens { screen_of, text_of }

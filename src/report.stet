@@ -4,8 +4,8 @@ import ./analysis { Analysis, Gap, Row, gap_in }
 import ./climbs { Climb, average_rate }
 import ./format
 import ./geometry { whole }
+import ./layout { run }
 import ./palette { climb_color, gray, range_color, white }
-import ./panel { run }
 
 const pilot_titles = ["Release", "   Tow", "Climbing", "Gliding", "Climbs", "Rate", " Clock"]
 const climb_titles = [" Start", "Length", "Height in", "Height out", "Rate"]
@@ -19,7 +19,7 @@ pub fn draw(edit frame: Frame, title: Str, analysis: Analysis) {
   lines.push([run(format.best_glide(analysis.advice), white)])
   lines.push([])
   lines.append(climb_lines(analysis, frame.rows - lines.size))
-  panel.put_rows(edit frame, lines)
+  layout.put_rows(edit frame, lines)
 }
 
 // Sets each cell to the right, under its title.

@@ -10,12 +10,14 @@ import ./glide { Glide, Route }
 import ./glider
 import ./helm
 import ./hindsight
+import ./layout { run }
 import ./map
 import ./palette { range_color, white }
-import ./panel { run }
+import ./panel
 import ./race
 import ./replay { Replay }
 import ./report
+import ./scoreboard
 import ./sky
 
 // This runs again after every key or timer, so change the state only inside a handler, such as
@@ -133,7 +135,7 @@ fn cockpit(app: App) {
       app.helm,
       frame.columns - title.char_count() - state.char_count(),
     )
-    panel.clear(edit frame)
+    layout.clear(edit frame)
     frame.put_row(0, 0, [run(title, white)] + bar + [run(state, white)])
   })
 
@@ -152,7 +154,7 @@ fn cockpit(app: App) {
         (edit frame) => panel.draw_instruments(edit frame, senses, recent, app.helm),
       )
       ui.canvas((edit frame) => panel.draw_scope(edit frame, senses))
-      rows(panel.standing_rows(app.race.standings()))
+      rows(scoreboard.lines(app.race.standings()))
     },
   )
 
@@ -191,12 +193,12 @@ fn replay_screen(app: App, replay: Replay) {
     () => {
       if app.is_practice() { rows([[run("Practice", white, true)]]) }
       ui.canvas(height: :fixed(1), (edit frame) => {
-        panel.put_rows(edit frame, [[run(replay_title(app, frame.columns - 1), white, true)]])
+        layout.put_rows(edit frame, [[run(replay_title(app, frame.columns - 1), white, true)]])
       })
 
       rows(hindsight.readings(app.race, replay))
       ui.canvas((edit frame) => hindsight.draw_scope(edit frame, app.race, replay))
-      rows(panel.standing_rows(app.race.standings()))
+      rows(scoreboard.lines(app.race.standings()))
     },
   )
 
@@ -248,7 +250,7 @@ fn beside_map(draw_map: fn(edit Frame), side: fn()) {
 }
 
 fn rows(lines: [List<Run>]) {
-  ui.canvas(height: :fixed(lines.size), (edit frame) => panel.put_rows(edit frame, lines))
+  ui.canvas(height: :fixed(lines.size), (edit frame) => layout.put_rows(edit frame, lines))
 }
 
 fn key_list(keys: [(Str, Str)]) -> List<Run> {
