@@ -1,7 +1,7 @@
 import extra/tui { Frame }
 import ./app { App }
 import ./format
-import ./panel
+import ./instruments
 import ./plans
 import ./play { Game, tick_at }
 import ./climbs
@@ -51,8 +51,8 @@ test "ten seconds are worth saving, as the clock shows them" {
 
 // As it would off the last straight, since the best glide always allows for a turn.
 fn glide_line_says_home(app: App) -> Bool {
-  var frame = Frame.new((28, panel.instrument_rows))
-  panel.draw_instruments(
+  var frame = Frame.new((28, instruments.row_count))
+  instruments.draw(
     edit frame,
     Senses { ..app.race.player_senses(0), is_on_last_straight: false },
     climbs.recent_climbs(app.race.player),

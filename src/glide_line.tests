@@ -3,6 +3,7 @@ import extra/tui { Frame }
 import ./app { App }
 import ./climbs { recent_climbs }
 import ./course { Course, Progress }
+import ./course_bar
 import ./flight { Flight }
 import ./flying { flown_in, reaches, tow_then }
 import ./format
@@ -10,9 +11,10 @@ import ./geometry { Vec, along, heading_of, origin, vec, whole }
 import ./glide { Glide }
 import ./glider { Air, Airspeed, Bank, Controls, Glider, meters_per_second, sink_rate, to_meters }
 import ./helm { Helm }
+import ./hint
+import ./instruments
 import ./land { Land }
 import ./palette { range_color }
-import ./panel
 import ./pilot { Pilot }
 import ./plans
 import ./play { Game, left, right }
@@ -113,14 +115,14 @@ fn check_approach(approach: Approach) {
   usual_allowance = -senses.glide(helm.cruise).spare_height(:with_turns([origin]), 0.0)
   freed = if is_on_last_straight { usual_allowance - 20.0 } else { 0.0 }
   spare = whole(((senses.way_home(helm.cruise).spare_with_turns() + freed) / 10.0).floor()) * 10
-  var frame = Frame.new((28, panel.instrument_rows))
-  panel.draw_instruments(edit frame, senses, recent_climbs(flight), helm)
+  var frame = Frame.new((28, instruments.row_count))
+  instruments.draw(edit frame, senses, recent_climbs(flight), helm)
   words = if spare >= 0 { "home, {spare} m spare" } else { "{-spare} m short of home" }
   expect frame.text().contains("Glide  {words}")
 
   // The hint and the bar agree with it.
-  expect panel.advice(senses, helm).starts_with("Home is in range") == (spare >= 0)
-  is_blue = panel.course_bar(senses, helm, 57)[55].style == palette.ink(range_color)
+  expect hint.line(senses, helm).starts_with("Home is in range") == (spare >= 0)
+  is_blue = course_bar.line(senses, helm, 57)[55].style == palette.ink(range_color)
   expect is_blue == (spare >= 0 and senses.altimeter >= 70.0)
 
   // What it promises is there, and at a steady speed it hides no more than 20 m and its rounding.

@@ -12,10 +12,10 @@ import ./layout { run }
 import ./lookout { look_around }
 import ./map
 import ./palette { black, climb_color, gray, white }
-import ./panel
 import ./picture { Picture, Rgb, rgb }
 import ./race { Race }
 import ./replay { Refusal, Replay }
+import ./scope
 import ./sky { Core, Sky, lift_among }
 
 const miss_color = rgb(255, 215, 90)
@@ -109,8 +109,8 @@ fn draw_columns(edit picture: Picture, columns: [Column]) {
 // The last circles, over the air that they were trying to find.
 pub fn draw_scope(edit frame: Frame, race: Race, replay: Replay) {
   plane = race.player.fix_at(replay.tick).glider
-  trail = race.player.trail(replay.tick, panel.scope_ticks)
-  var picture = Picture.new(frame, panel.scope_center(trail, plane.position, race.sky.wind), 450.0)
+  trail = race.player.trail(replay.tick, scope.trail_ticks)
+  var picture = Picture.new(frame, scope.center(trail, plane.position, race.sky.wind), 450.0)
   columns = columns_over(picture, race.sky, to_meters(plane.height), seconds_at(replay.tick))
   draw_air(edit picture, columns)
   picture.paint((_, color) => color * 0.55)

@@ -79,8 +79,8 @@ test "the replay's scope shows the lift around the glider" {
   var stirred = 0
   for tick in 700..notes.size - 1 by 53 {
     plane = notes[tick].player
-    trail = app.race.player.trail(tick, panel.scope_ticks)
-    center = panel.scope_center(trail, plane.position, app.race.sky.wind)
+    trail = app.race.player.trail(tick, scope.trail_ticks)
+    center = scope.center(trail, plane.position, app.race.sky.wind)
     cells = screen_at(app, tick)[8..18].map(row => copy row[52..])
     for pixel in pixels_of(
       cells,

@@ -8,6 +8,7 @@ pub const white = rgb(255, 255, 255)
 pub const black = rgb(0, 0, 0)
 pub const gray = rgb(150, 158, 168)
 pub const background = rgb(20, 24, 32)
+pub const unlit = rgb(62, 68, 82)
 pub const course_color = rgb(255, 140, 235)
 pub const bird_color = rgb(255, 225, 170)
 pub const range_color = rgb(110, 230, 255)

@@ -5,18 +5,21 @@ import ./analysis { Analysis }
 import ./app { App, Pace }
 import ./cards
 import ./climbs { recent_climbs }
+import ./course_bar
 import ./format
 import ./glide { Glide, Route }
 import ./glider
 import ./helm
 import ./hindsight
+import ./hint
+import ./instruments
 import ./layout { run }
 import ./map
 import ./palette { range_color, white }
-import ./panel
 import ./race
 import ./replay { Replay }
 import ./report
+import ./scope
 import ./scoreboard
 import ./sky
 
@@ -91,13 +94,13 @@ fn cockpit(app: App) {
     identical(told, known) and identical(seen, app.race.rivals_in_sight())
   }
 
-  claim before panel.draw_instruments(_, told, climbs_told) {
+  claim before instruments.draw(_, told, climbs_told) {
     identical(told, known) and identical(climbs_told, recent_climbs(app.race.player))
   }
 
-  claim before panel.draw_scope(_, told) { identical(told, known) }
-  claim before panel.course_bar(told) { identical(told, known) }
-  claim before panel.advice(told) { identical(told, known) }
+  claim before scope.draw(_, told) { identical(told, known) }
+  claim before course_bar.line(told) { identical(told, known) }
+  claim before hint.line(told) { identical(told, known) }
 
   // Whatever shows the range works it out for the real wind, the chosen speed and the altimeter.
   spec plane = app.race.player.glider
@@ -130,11 +133,7 @@ fn cockpit(app: App) {
     day = if app.is_practice() { "Practice  Day" } else { "Day" }
     title = " {day} {app.race.day}  {format.clock(app.race.player.ticks()).pad_start(5)}  "
     state = pace_text(app).pad_start(7) + " "
-    bar = panel.course_bar(
-      senses,
-      app.helm,
-      frame.columns - title.char_count() - state.char_count(),
-    )
+    bar = course_bar.line(senses, app.helm, frame.columns - title.char_count() - state.char_count())
     layout.clear(edit frame)
     frame.put_row(0, 0, [run(title, white)] + bar + [run(state, white)])
   })
@@ -150,17 +149,17 @@ fn cockpit(app: App) {
     ),
     () => {
       ui.canvas(
-        height: :fixed(panel.instrument_rows),
-        (edit frame) => panel.draw_instruments(edit frame, senses, recent, app.helm),
+        height: :fixed(instruments.row_count),
+        (edit frame) => instruments.draw(edit frame, senses, recent, app.helm),
       )
-      ui.canvas((edit frame) => panel.draw_scope(edit frame, senses))
+      ui.canvas((edit frame) => scope.draw(edit frame, senses))
       rows(scoreboard.lines(app.race.standings()))
     },
   )
 
   if app.shows_card { return rows([[], []]) }
   rows([
-    [run(panel.advice(senses, app.helm), white)],
+    [run(hint.line(senses, app.helm), white)],
     key_list([
       ("←→", "bank"),
       ("Space", if app.helm.has_released { "circle" } else { "let go" }),

@@ -1,0 +1,33 @@
+// A close view of the last circles, for centering by.
+import extra/tui { Frame }
+import ./geometry { Vec, origin }
+import ./map
+import ./picture { Picture, rgb }
+import ./senses { Mark, Senses }
+
+// A circle and a half.
+pub const trail_ticks = 140
+
+pub fn draw(edit frame: Frame, senses: Senses) {
+  trail = senses.trail.last_items(trail_ticks)
+  var picture = Picture.new(frame, center(trail, senses.position, senses.wind), 300.0)
+  picture.paint((_, _) => rgb(8, 10, 16))
+  for mark in trail {
+    picture.disk(mark.aligned(senses.wind), 10.0, map.mark_color(mark) * 0.45, 0.5)
+  }
+
+  for mark in trail { picture.dot(mark.aligned(senses.wind), map.mark_color(mark)) }
+  map.draw_player(edit picture, senses.position, senses.heading)
+  picture.draw(edit frame)
+}
+
+// The middle of the last circle, so that the circle holds still, but never far from the glider.
+pub fn center(trail: [Mark], position: Vec, wind: Vec) -> Vec {
+  circle = trail.last_items(84)
+  var offset = origin
+  for mark in circle {
+    offset = offset + (mark.aligned(wind) - position) / F64(circle.size)
+  }
+
+  position + offset.normalize_or_zero() * min(offset.length(), 90.0)
+}
