@@ -1,5 +1,6 @@
 // How quantities are written on the screen.
 import ./advice { Advice }
+import ./app { App }
 import ./geometry { whole }
 import ./glider { ticks_per_second }
 import ./pilot { Rival }
@@ -19,6 +20,10 @@ pub fn gain(meters: F64) -> Text {
 pub fn rate(climb: F64) -> Text {
   tenths = whole(climb * 10.0)
   "{if tenths < 0 { "-" } else { "+" }}{tenths.abs() / 10}.{tenths.abs() % 10}"
+}
+
+pub fn pace(app: App) -> Str {
+  if app.is_paused { "paused" } else { app.pace.title }
 }
 
 pub fn pilot_name(rival: Rival?) -> Str { rival?.title else "You" }

@@ -1,24 +1,19 @@
 // The pictures of the replay, which are the only ones that show the air itself.
-import extra/tui { Frame, Run }
+import extra/tui { Frame }
 import ./app { Zoom }
 import ./debrief { Miss }
 import ./flight { Flight, seconds_at }
-import ./format
-import ./gauge
-import ./geometry { Vec, distance, origin, vec, whole }
+import ./geometry { Vec, distance, origin, vec }
 import ./glide { Glide }
 import ./glider { to_meters }
-import ./layout { run }
 import ./lookout { look_around }
 import ./map
-import ./palette { black, climb_color, gray, white }
+import ./palette { black, climb_color, miss_color, white }
 import ./picture { Picture, Rgb, rgb }
 import ./race { Race }
-import ./replay { Refusal, Replay }
+import ./replay { Replay }
 import ./scope
 import ./sky { Core, Sky, lift_among }
-
-const miss_color = rgb(255, 215, 90)
 
 pub fn draw_map(edit frame: Frame, race: Race, replay: Replay, zoom: Zoom) {
   // No trail runs on past the replay's moment, and the columns are cut at the player's height.
@@ -143,54 +138,4 @@ pub fn draw_barogram(edit frame: Frame, race: Race, replay: Replay) {
   }
 
   picture.draw(edit frame)
-}
-
-pub fn readings(race: Race, replay: Replay) -> List<List<Run>> {
-  fix = race.player.fix_at(replay.tick)
-  shown = race.player.fix_at(max(replay.tick - gauge.lag_ticks, 0)).climb
-  [
-    [run("Time   "), run("{format.clock(replay.tick)} of {format.clock(replay.end)}", white)],
-    [run("Height "), run("{whole(to_meters(fix.glider.height))} m", white)],
-    [
-      run("Climb  "),
-      run(format.rate(fix.climb), climb_color(fix.climb), true),
-      run("  gauge "),
-      run(format.rate(shown), climb_color(shown)),
-    ],
-  ]
-}
-
-pub fn commentary(replay: Replay) -> List<Run> {
-  if replay.is_at_advised_glide() {
-    return [run(format.best_glide(replay.debrief.advice), palette.range_color, true)]
-  }
-
-  miss = replay.current_miss() else return [
-    run("The air at your height: warm colors rise and blue sinks. ", white),
-    run("▾ marks a miss.", gray),
-  ]
-
-  side = if miss.is_to_right { "right" } else { "left" }
-  place = if miss.distance < 100.0 {
-    "that you flew through"
-  } else {
-    "{whole(miss.distance / 10.0) * 10} m to your {side}"
-  }
-
-  [
-    run(
-      "Missed at {format.clock(miss.tick)}: a {format.rate(miss.climb)} m/s climb {place}.",
-      miss_color,
-      true,
-    ),
-  ]
-}
-
-pub fn why_not(refusal: Refusal) -> Text {
-  reason = match refusal.reason {
-    :on_tow => "still on tow"
-    :flight_over => "flight is over"
-  }
-
-  "Can't at {format.clock(refusal.tick)}: {reason}."
 }

@@ -1,5 +1,6 @@
 // These tests compare the replay's screen with notes that were taken during the flight.
 import ./app { App }
+import ./format
 import ./glider { Glider }
 import ./pilot { Rival }
 import ./plans
@@ -188,14 +189,6 @@ test "a miss is ringed where it was, and is said to be on the side that it was" 
   }
 
   expect sides.size == 2
-}
-
-test "a miss is said to be flown through, or else how far off it was" {
-  var game = plans.let_go(21, "4:00").finish()
-  game.press("\r{play.down}")
-  expect game.shows("Missed at 5:50: a +2.5 m/s climb that you flew through.")
-  game.press(play.down)
-  expect game.shows("Missed at 8:26: a +2.0 m/s climb 720 m to your left.")
 }
 
 test "the barogram is highest where the flight was" {

@@ -12,6 +12,7 @@ pub const unlit = rgb(62, 68, 82)
 pub const course_color = rgb(255, 140, 235)
 pub const bird_color = rgb(255, 225, 170)
 pub const range_color = rgb(110, 230, 255)
+pub const miss_color = rgb(255, 215, 90)
 
 // These are close to colors that a 256-color terminal has, where duller ones would turn gray.
 pub table ground_color(ground: Ground) -> Rgb {

@@ -5,6 +5,7 @@ import ./analysis { Analysis }
 import ./app { App, Pace }
 import ./cards
 import ./climbs { recent_climbs }
+import ./commentary
 import ./course_bar
 import ./format
 import ./glide { Glide, Route }
@@ -132,7 +133,7 @@ fn cockpit(app: App) {
   ui.canvas(height: :fixed(1), (edit frame) => {
     day = if app.is_practice() { "Practice  Day" } else { "Day" }
     title = " {day} {app.race.day}  {format.clock(app.race.player.ticks()).pad_start(5)}  "
-    state = pace_text(app).pad_start(7) + " "
+    state = format.pace(app).pad_start(7) + " "
     bar = course_bar.line(senses, app.helm, frame.columns - title.char_count() - state.char_count())
     layout.clear(edit frame)
     frame.put_row(0, 0, [run(title, white)] + bar + [run(state, white)])
@@ -192,17 +193,17 @@ fn replay_screen(app: App, replay: Replay) {
     () => {
       if app.is_practice() { rows([[run("Practice", white, true)]]) }
       ui.canvas(height: :fixed(1), (edit frame) => {
-        layout.put_rows(edit frame, [[run(replay_title(app, frame.columns - 1), white, true)]])
+        layout.put_rows(edit frame, [[run(commentary.title(app, frame.columns - 1), white, true)]])
       })
 
-      rows(hindsight.readings(app.race, replay))
+      rows(commentary.readings(app.race, replay))
       ui.canvas((edit frame) => hindsight.draw_scope(edit frame, app.race, replay))
       rows(scoreboard.lines(app.race.standings()))
     },
   )
 
   rows([
-    hindsight.commentary(replay),
+    commentary.line(replay),
     hindsight_keys(replay),
     key_list([
       ("←→", "seek"),
@@ -216,16 +217,10 @@ fn replay_screen(app: App, replay: Replay) {
   ])
 }
 
-// The wording goes by the longest that it can get, so that it doesn't change with the pace.
-fn replay_title(app: App, width: Int) -> Text {
-  has_room = "Replay of day {app.race.day}  paused".size <= width
-  "{if has_room { "Replay of day" } else { "Replay" }} {app.race.day}  {pace_text(app)}"
-}
-
 fn hindsight_keys(replay: Replay) -> List<Run> {
   var keys = key_list([("a", "analysis"), ("f", "fly from here")])
   if replay.advised_glide() is not none { keys.append(key_list([("g", "best glide ◆")])) }
-  if replay.refusal is some(refusal) { keys.push(run(hindsight.why_not(refusal), white, true)) }
+  if replay.refusal is some(refusal) { keys.push(run(commentary.why_not(refusal), white, true)) }
   keys
 }
 
@@ -235,10 +230,6 @@ fn analysis_screen(app: App, analysis: Analysis) {
   leaving = key_list([("Esc", "back"), ("q", "quit")])
   if analysis.climbs.is_empty() { return rows([leaving]) }
   rows([key_list([("↑↓", "choose a climb"), ("Enter", "see it in the replay")]) + leaving])
-}
-
-fn pace_text(app: App) -> Str {
-  if app.is_paused { "paused" } else { app.pace.title }
 }
 
 fn beside_map(draw_map: fn(edit Frame), side: fn()) {
