@@ -1,18 +1,46 @@
-// The words on the cards that are shown before and after a flight.
+// The cards that are shown over the cockpit: the briefing, and after a flight the results.
+import extra/term_ui as ui
 import extra/tui { Run }
+import ./app { App }
 import ./climbs { average_rate, total_ticks }
 import ./debrief { Debrief }
 import ./format
 import ./geometry { whole }
-import ./layout { run }
+import ./layout { key_list, rows, run }
 import ./palette { climb_color, course_color, gray, range_color, white }
 import ./picture { rgb }
 import ./race { Placing, Race }
 import ./scoreboard
 
-pub const width = 74
+const width = 74
 
-pub fn briefing(race: Race) -> List<List<Run>> {
+pub fn show(app: App) {
+  // Practice is never given a real race's verdict.
+  claim if app.is_practice() { verdict never called }
+
+  (words, next) = if app.replay is some(replay) {
+    (
+      results(app.race, replay.debrief, app.real_result),
+      key_list([("Enter", "see the air you missed"), ("a", "analysis")]),
+    )
+  } else {
+    (
+      briefing(app.race),
+      key_list([("Enter", if app.race.tick == 0 { "take off" } else { "fly on" })]),
+    )
+  }
+
+  keys = next + key_list([("r", "restart"), ("n", "next day"), ("q", "quit")])
+  ui.overlay(
+    :center,
+    width: :fixed(width),
+    () => ui.column(style: palette.ink(palette.gray), () => {
+      ui.panel("", () => rows(words + [[], keys]))
+    }),
+  )
+}
+
+fn briefing(race: Race) -> List<List<Run>> {
   length = format.kilometers(race.player.progress.course.length())
   [
     [run("FINDING THE RISING AIR", white, true), run("   day {race.day}, {length}")],

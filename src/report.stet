@@ -1,16 +1,26 @@
-// The words and tables of the analysis.
+// The screen of the analysis, with its words and tables.
+import extra/term_ui as ui
 import extra/tui { Frame, Run }
 import ./analysis { Analysis, Gap, Row, gap_in }
+import ./app { App }
 import ./climbs { Climb, average_rate }
 import ./format
 import ./geometry { whole }
-import ./layout { run }
+import ./layout { key_list, put_rows, rows, run }
 import ./palette { climb_color, gray, range_color, white }
 
 const pilot_titles = ["Release", "   Tow", "Climbing", "Gliding", "Climbs", "Rate", " Clock"]
 const climb_titles = [" Start", "Length", "Height in", "Height out", "Rate"]
 
-pub fn draw(edit frame: Frame, title: Str, analysis: Analysis) {
+pub fn show(app: App, analysis: Analysis) {
+  title = "Analysis of {if app.is_practice() { "practice on " } else { "" }}day {app.race.day}"
+  ui.canvas((edit frame) => draw(edit frame, title, analysis))
+  leaving = key_list([("Esc", "back"), ("q", "quit")])
+  if analysis.climbs.is_empty() { return rows([leaving]) }
+  rows([key_list([("↑↓", "choose a climb"), ("Enter", "see it in the replay")]) + leaving])
+}
+
+fn draw(edit frame: Frame, title: Str, analysis: Analysis) {
   var lines: List<List<Run>> = [[run(title, white, true)], []]
   lines.push([run(" ".repeat(7) + columns(pilot_titles, pilot_titles))])
   for index, row in analysis.rows { lines.push(pilot_line(index + 1, row)) }
@@ -19,7 +29,7 @@ pub fn draw(edit frame: Frame, title: Str, analysis: Analysis) {
   lines.push([run(format.best_glide(analysis.advice), white)])
   lines.push([])
   lines.append(climb_lines(analysis, frame.rows - lines.size))
-  layout.put_rows(edit frame, lines)
+  put_rows(edit frame, lines)
 }
 
 // Sets each cell to the right, under its title.

@@ -1,24 +1,21 @@
 // What the screen shows.
 import extra/term_ui as ui
-import extra/tui { Frame, Run }
-import ./analysis { Analysis }
 import ./app { App }
 import ./cards
 import ./climbs { recent_climbs }
-import ./commentary
 import ./course_bar
 import ./format
 import ./glide { Glide, Route }
 import ./helm
-import ./hindsight
 import ./hint
 import ./instruments
 import ./keys { handle_keys }
-import ./layout { run }
+import ./layout { beside_map, key_list, rows, run }
 import ./map
-import ./palette { range_color, white }
+import ./palette { white }
 import ./race
 import ./replay { Replay }
+import ./replay_screen
 import ./report
 import ./scope
 import ./scoreboard
@@ -38,42 +35,16 @@ pub fn show(edit app: App) {
   }
 
   handle_keys(edit app)
-  if app.analysis is some(analysis) { return analysis_screen(app, analysis) }
+  if app.analysis is some(analysis) { return report.show(app, analysis) }
 
   // The results go over the last view from the cockpit, so as not to spoil the replay.
   if not app.shows_card and app.replay is some(replay) {
-    replay_screen(app, replay)
+    replay_screen.show(app, replay)
   } else {
     cockpit(app)
   }
 
-  if app.shows_card { card(app) }
-}
-
-fn card(app: App) {
-  // Practice is never given a real race's verdict.
-  claim if app.is_practice() { cards.verdict never called }
-
-  (words, next) = if app.replay is some(replay) {
-    (
-      cards.results(app.race, replay.debrief, app.real_result),
-      key_list([("Enter", "see the air you missed"), ("a", "analysis")]),
-    )
-  } else {
-    (
-      cards.briefing(app.race),
-      key_list([("Enter", if app.race.tick == 0 { "take off" } else { "fly on" })]),
-    )
-  }
-
-  keys = next + key_list([("r", "restart"), ("n", "next day"), ("q", "quit")])
-  ui.overlay(
-    :center,
-    width: :fixed(cards.width),
-    () => ui.column(style: palette.ink(palette.gray), () => {
-      ui.panel("", () => rows(words + [[], keys]))
-    }),
-  )
+  if app.shows_card { cards.show(app) }
 }
 
 fn cockpit(app: App) {
@@ -161,77 +132,4 @@ fn cockpit(app: App) {
       ("?", "help"),
     ]),
   ])
-}
-
-fn replay_screen(app: App, replay: Replay) {
-  // The air that's shown is the race's, at the replay's moment and the height that was flown then.
-  spec then = F64(replay.tick) * 0.25
-  spec height = F64(app.race.player.fix_at(replay.tick).glider.height) / 1000.0
-  claim before sky.Sky.core_of(air, _, _, time) {
-    identical(air, app.race.sky) and identical(time, then)
-  }
-
-  claim before hindsight.columns_over(_, _, at, _) { identical(at, height) }
-
-  ui.canvas(
-    height: :percent(17),
-    (edit frame) => hindsight.draw_barogram(edit frame, app.race, replay),
-  )
-  beside_map(
-    (edit frame) => hindsight.draw_map(edit frame, app.race, replay, app.zoom),
-    () => {
-      if app.is_practice() { rows([[run("Practice", white, true)]]) }
-      ui.canvas(height: :fixed(1), (edit frame) => {
-        layout.put_rows(edit frame, [[run(commentary.title(app, frame.columns - 1), white, true)]])
-      })
-
-      rows(commentary.readings(app.race, replay))
-      ui.canvas((edit frame) => hindsight.draw_scope(edit frame, app.race, replay))
-      rows(scoreboard.lines(app.race.standings()))
-    },
-  )
-
-  rows([
-    commentary.line(replay),
-    hindsight_keys(replay),
-    key_list([
-      ("←→", "seek"),
-      ("↑↓", "misses"),
-      ("Space", "pause"),
-      ("z", "zoom"),
-      ("1-4", "pace"),
-      ("Esc", "results"),
-      ("q", "quit"),
-    ]),
-  ])
-}
-
-fn hindsight_keys(replay: Replay) -> List<Run> {
-  var keys = key_list([("a", "analysis"), ("f", "fly from here")])
-  if replay.advised_glide() is not none { keys.append(key_list([("g", "best glide ◆")])) }
-  if replay.refusal is some(refusal) { keys.push(run(commentary.why_not(refusal), white, true)) }
-  keys
-}
-
-fn analysis_screen(app: App, analysis: Analysis) {
-  title = "Analysis of {if app.is_practice() { "practice on " } else { "" }}day {app.race.day}"
-  ui.canvas((edit frame) => report.draw(edit frame, title, analysis))
-  leaving = key_list([("Esc", "back"), ("q", "quit")])
-  if analysis.climbs.is_empty() { return rows([leaving]) }
-  rows([key_list([("↑↓", "choose a climb"), ("Enter", "see it in the replay")]) + leaving])
-}
-
-fn beside_map(draw_map: fn(edit Frame), side: fn()) {
-  ui.with_size((columns, _) => ui.row(() => {
-    ui.canvas(draw_map)
-    ui.column(width: :fixed((columns * 3 / 10).clamp(28, 46)), side)
-  }))
-}
-
-fn rows(lines: [List<Run>]) {
-  ui.canvas(height: :fixed(lines.size), (edit frame) => layout.put_rows(edit frame, lines))
-}
-
-fn key_list(keys: [(Str, Str)]) -> List<Run> {
-  keys.flat_map(((key, action)) => [run(key, range_color), run(" {action}  ")])
 }
