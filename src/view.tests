@@ -1,3 +1,4 @@
+import ./format
 import ./pilot { Pilot }
 import ./plans
 import ./play { Game, at_briefing, down, escape, left, right, start, up }
