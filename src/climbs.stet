@@ -8,9 +8,12 @@ import ./glider { ticks_per_second, to_meters }
 // From wings level, the glider is still short of a gentle bank for this many ticks after the key.
 const roll_in_ticks = 2
 
-// A pilot may fly straight for this many ticks, to move the circle, and still be circling. Even a
-// steep turn rolls out in five, so twelve seconds from key to key are always too long.
-const longest_leveling = 10 * ticks_per_second + roll_in_ticks
+// A pilot may level out to move the circle, and still be in the same climb. What ends it is a
+// straight stretch of 43 ticks, or 10¾ seconds, which the claims below spell out on purpose.
+// - Ten seconds from key to key mustn't end it. They're 40 ticks, or 42 with rolling in again.
+// - Twelve seconds must. They're 48 ticks, or 43 after the five that a steep turn takes to roll
+//   out.
+const long_straight_ticks = 10 * ticks_per_second + roll_in_ticks + 1
 
 // It covers the ticks from `first` to `last`, and its heights are in meters.
 pub data Climb { first: Size, last: Size, height_in: F64, height_out: F64 }
@@ -54,12 +57,12 @@ pub fn average_rate(climbs: [Climb]) -> F64? {
 
 // The turns off tow that went all the way round, in order.
 pub fn find_climbs(flight: Flight) -> List<Climb> {
-  // Each has the real heights at its ends, and they come more than ten seconds apart.
+  // Each has the real heights at its ends, and 43 ticks or more lie between one and the next.
   claim every climb in result {
     climb.first <= climb.last and climb.has_heights_of(flight.track)
   }
 
-  claim every later in 1..result.size { result[later - 1].last + 40 < result[later].first }
+  claim every later in 1..result.size { result[later - 1].last + 43 < result[later].first }
 
   find_turns(flight)
     .filter(((first, last)) => goes_round(flight.track[first..=last]))
@@ -80,7 +83,7 @@ pub fn recent_climbs(flight: Flight) -> RecentClimbs {
       and climb.has_heights_of(flight.track)
   }
 
-  // A climb goes on until the flight ends, or has been straight for over 10½ seconds at a stretch.
+  // A climb goes on until the flight ends, or has been straight for 43 ticks at a stretch.
   claim (result.current is not none)
     == (listed.last() is some(climb)
       and not has_long_straight(flight.track, climb.last + 1, flight.ticks())
@@ -111,7 +114,7 @@ pub fn recent_climbs(flight: Flight) -> RecentClimbs {
 fn find_turns(flight: Flight) -> List<(Size, Size)> {
   claim every turn in result { 1 <= turn.0 <= turn.1 <= flight.ticks() }
   claim every later in 0..result.size, earlier in 0..later {
-    result[earlier].1 + 40 < result[later].0
+    result[earlier].1 + 43 < result[later].0
   }
 
   var turns = List<(Size, Size)>()
@@ -142,7 +145,7 @@ fn has_long_straight(track: [Fix], first: Size, last: Size) -> Bool {
 
   var ticks = 0
   for tick in first..last + 1 {
-    invariant 0 <= ticks <= min(tick - first, 42)
+    invariant 0 <= ticks <= tick - first and ticks < 43
     invariant every at in tick - ticks..tick { is_straight(track, at) }
     invariant ticks == tick - first or not is_straight(track, tick - ticks - 1)
     invariant not any end in first + 43..=tick {
@@ -150,7 +153,7 @@ fn has_long_straight(track: [Fix], first: Size, last: Size) -> Bool {
     }
 
     ticks = if is_straight(track, tick) { ticks + 1 } else { 0 }
-    if ticks > longest_leveling { return true }
+    if ticks >= long_straight_ticks { return true }
   }
 
   false
