@@ -4,16 +4,13 @@ import ./advice { Advice }
 import ./climbs { Climb, find_climbs }
 import ./flight { Flight, seconds_at }
 import ./geometry { Vec, along, distance, heading_of, turn_between }
-import ./glider { ticks_per_second, to_meters }
+import ./glider { circle_radius, ticks_per_second, to_meters }
 import ./sky { Core, Sky, lift_among }
 
 // A thermal counts as missed if it was this near and this good, and wasn't circled in for long.
 const nearby = 900.0
 const good_climb = 1.5
 const seconds_to_use = 30
-
-// At two steps of bank.
-const circle_radius = 68.0
 
 // The closest that the glider came to a thermal that it missed.
 pub data Miss {
@@ -100,5 +97,6 @@ fn climb_in(cores: [Core], center: Vec) -> F64 {
     lift += lift_among(cores, center + along(tau * F64(step) / F64(steps)) * circle_radius)
   }
 
-  lift / F64(steps) - to_meters(glider.sink_rate(glider.circling_speed, glider.pull_of(2)))
+  sink = glider.sink_rate(glider.circling_speed, glider.pull_of(glider.circling_bank))
+  lift / F64(steps) - to_meters(sink)
 }

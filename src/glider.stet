@@ -6,7 +6,12 @@ import ./geometry { Vec, along, distance, heading_of, turn_between, whole }
 pub const ticks_per_second = 4
 pub const tick_seconds = 1.0 / F64(ticks_per_second)
 
+// The usual circle is flown at this bank and speed, which make it this many meters in radius. It
+// takes 82 ticks to go round.
+pub const circling_bank = 2
 pub const circling_speed = 75
+pub const circle_radius = 68.0
+
 pub const tow_ceiling = 900_000
 
 const gravity = 9.81
@@ -110,6 +115,9 @@ pub fn Glider.is_banked(self) -> Bool { @pull.abs() >= pull_of(1) }
 
 pub fn Glider.is_turning_hard(self) -> Bool { @stage is :free and @pull.abs() > pull_of(1) }
 
+// Whether a bank is more than a gentle turn, to either side.
+pub fn is_circling_bank(bank: Bank) -> Bool { bank.abs() >= circling_bank }
+
 pub table pull_of(bank: Bank) -> Pull {
   -3 => -100
   -2 => -65
@@ -124,7 +132,7 @@ pub table pull_of(bank: Bank) -> Pull {
 // place that's close by, or behind.
 fn Glider.speed_for(self, controls: Controls) -> Airspeed {
   is_tight = match controls.steering {
-    :bank(bank) => bank.abs() >= 2
+    :bank(bank) => is_circling_bank(bank)
     :toward(place) => distance(@position, place) < close_by
       or turn_between(@heading, heading_of(place - @position)).abs() > sharp_turn
   }

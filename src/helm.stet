@@ -1,7 +1,7 @@
 // What the player has asked of the glider. A terminal doesn't say when a key is let go, so each
 // setting stays until it's changed.
 import ./geometry { Vec }
-import ./glider { Airspeed, Bank, Controls }
+import ./glider { Airspeed, Bank, Controls, circling_bank, is_circling_bank }
 
 const speed_step = 10
 const slowest_cruise = 80
@@ -11,7 +11,7 @@ pub type Helm {
   pub readonly has_released: Bool = false,
   pub readonly bank: Bank? = none,  // none steers for the next point
   pub readonly cruise: Airspeed = 110,
-  last_circle: Bank = 2,
+  last_circle: Bank = circling_bank,
 }
 
 // Every cruising speed that can be set, slowest first.
@@ -31,7 +31,7 @@ pub fn Helm.lean(edit self, side: Int) {
   if not @has_released { return }
   bank = ((@bank else 0) + side).clamp(-3, 3)
   @bank = bank
-  if bank.abs() >= 2 { @last_circle = bank }
+  if is_circling_bank(bank) { @last_circle = bank }
 }
 
 // Levels the wings from a circle, and otherwise circles. Leveling for a moment is how a circle is
@@ -41,8 +41,8 @@ pub fn Helm.toggle_circle(edit self) {
 
   if not @has_released { return }
   bank = @bank else 0
-  if bank.abs() == 1 { @last_circle = bank * 2 }
-  @bank = if bank.abs() >= 2 { 0 } else { @last_circle }
+  if bank.abs() == 1 { @last_circle = bank * circling_bank }
+  @bank = if is_circling_bank(bank) { 0 } else { @last_circle }
 }
 
 pub fn Helm.go(edit self) {

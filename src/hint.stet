@@ -1,4 +1,5 @@
 // The line under the map, on what matters most just now.
+import ./glider { is_circling_bank }
 import ./helm { Helm }
 import ./senses { Senses }
 
@@ -11,7 +12,7 @@ pub fn line(senses: Senses, helm: Helm) -> Text {
     return "The tug climbs slower as it goes, and the clock is running. Space lets go."
   }
 
-  is_circling = (helm.bank else 0).abs() >= 2
+  is_circling = is_circling_bank(helm.bank else 0)
   if senses.way_home(helm.cruise).spare_on_glide_line() >= 0.0 {
     "Home is in range. Enter goes for it, and ↑ trades spare height for speed."
   } else if is_circling and senses.altimeter > senses.cloud_base - 120.0 {

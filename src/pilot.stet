@@ -3,7 +3,7 @@
 import math { pi }
 import ./geometry { Vec, along, distance, origin }
 import ./glide { Glide }
-import ./glider { Airspeed, Bank, Controls, sink_rate, to_meters, tow_climb }
+import ./glider { Airspeed, Bank, Controls, circle_radius, sink_rate, to_meters, tow_climb }
 import ./senses { Senses }
 
 // How much of the trail a pilot centers by, which is about one circle.
@@ -141,7 +141,7 @@ fn sightings(senses: Senses) -> List<(Vec, F64)> {
 // Circles to the right, and flattens the turn while it faces the better side of the trail.
 fn centering_bank(senses: Senses) -> Bank {
   core = best_air(senses) else return 2
-  middle = senses.position + along(senses.heading + pi / 2.0) * 68.0
+  middle = senses.position + along(senses.heading + pi / 2.0) * circle_radius
   ahead = (core - middle).dot(along(senses.heading))
   if senses.airspeed > 90 { return 3 }
   if ahead > 45.0 { 0 } else if ahead > 15.0 { 1 } else if ahead < -20.0 { 3 } else { 2 }

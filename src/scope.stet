@@ -1,12 +1,17 @@
 // A close view of the last circles, for centering by.
 import extra/tui { Frame }
 import ./geometry { Vec, origin }
+import ./glider { ticks_per_second }
 import ./map
 import ./picture { Picture, rgb }
 import ./senses { Mark, Senses }
 
-// A circle and a half.
+// Over a circle and a half.
 pub const trail_ticks = 140
+
+// The usual circle, rounded up to a whole second. Much more or less would weigh one side more than
+// the other, and its middle would go round with the glider.
+const circle_ticks = 21 * ticks_per_second
 
 pub fn draw(edit frame: Frame, senses: Senses) {
   trail = senses.trail.last_items(trail_ticks)
@@ -23,7 +28,7 @@ pub fn draw(edit frame: Frame, senses: Senses) {
 
 // The middle of the last circle, so that the circle holds still, but never far from the glider.
 pub fn center(trail: [Mark], position: Vec, wind: Vec) -> Vec {
-  circle = trail.last_items(84)
+  circle = trail.last_items(circle_ticks)
   var offset = origin
   for mark in circle {
     offset = offset + (mark.aligned(wind) - position) / F64(circle.size)
