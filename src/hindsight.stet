@@ -94,7 +94,12 @@ fn tinted(color: Rgb, lift: F64) -> Rgb {
 fn draw_columns(edit picture: Picture, columns: [Column]) {
   for column in columns {
     Column { source, core } = column
+
+    // The search also finds some cores that are farther out than the picture's corners. Their lines
+    // could cross it, and would come and go with the blocks that happened to be searched.
     if distance(core.center, picture.center) > picture.reach() { continue }
+
+    // Only a strong core gets a line, and only once it has leaned clear of its field.
     if core.strength < 1.0 or distance(source, core.center) < core.radius { continue }
     edge = core.center + (source - core.center).normalize_or_zero() * core.radius
     picture.line(edge, source, rgb(230, 170, 90), 2)

@@ -67,6 +67,19 @@ fn Picture.pixel_of(self, place: Vec) -> Vec {
   vec(F64(@columns) / 2.0 + offset.x, F64(@rows) - offset.y)
 }
 
+// The first and last pixel each way.
+data Bounds { left: Int, right: Int, top: Int, bottom: Int }
+
+// The part of the picture that a circle could touch. Its middle and radius are in pixels.
+fn Picture.bounds_around(self, middle: Vec, radius: F64) -> Bounds {
+  Bounds {
+    left: max(floor(middle.x - radius), 0),
+    right: min(floor(middle.x + radius), @columns - 1),
+    top: max(floor(middle.y - radius), 0),
+    bottom: min(floor(middle.y + radius), @rows * 2 - 1),
+  }
+}
+
 // Gives each pixel a new color, from its place and its old color.
 pub fn Picture.paint(edit self, shade: fn(Vec, Rgb) -> Rgb) {
   for y in 0..@rows * 2 {
@@ -89,9 +102,9 @@ pub fn Picture.paint_sum<T>(
   var sums = List.filled(@pixels.size, 0.0)
   for source in sources {
     (center, radius) = circle(source)
-    (middle, edge) = (@pixel_of(center), radius / @pixel_side)
-    for y in max(floor(middle.y - edge), 0)..=min(floor(middle.y + edge), @rows * 2 - 1) {
-      for x in max(floor(middle.x - edge), 0)..=min(floor(middle.x + edge), @columns - 1) {
+    bounds = @bounds_around(@pixel_of(center), radius / @pixel_side)
+    for y in bounds.top..=bounds.bottom {
+      for x in bounds.left..=bounds.right {
         sums[y * @columns + x] += amount(source, @place_at(F64(x) + 0.5, F64(y) + 0.5))
       }
     }
@@ -103,8 +116,9 @@ pub fn Picture.paint_sum<T>(
 pub fn Picture.disk(edit self, center: Vec, radius: F64, color: Rgb, opacity: F64) {
   middle = @pixel_of(center)
   edge = radius / @pixel_side + 0.5
-  for y in max(floor(middle.y - edge), 0)..=min(floor(middle.y + edge), @rows * 2 - 1) {
-    for x in max(floor(middle.x - edge), 0)..=min(floor(middle.x + edge), @columns - 1) {
+  bounds = @bounds_around(middle, edge)
+  for y in bounds.top..=bounds.bottom {
+    for x in bounds.left..=bounds.right {
       cover = min(edge - distance(middle, vec(F64(x) + 0.5, F64(y) + 0.5)), 1.0)
       at = y * @columns + x
       @pixels[at] = @pixels[at].mix(color, cover * opacity)
