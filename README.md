@@ -1,18 +1,55 @@
 # Finding the Rising Air
 
-A glider race in the terminal. A tug takes you up, and you choose when to let go. From then on you
-can only climb by circling in invisible thermals, with a gauge that's always a little late. Round
-three turning points and get home before three rivals do, then watch a replay that shows the air
-you missed. An analysis says where the time went, and you can fly it again from any moment. A race
-takes about five minutes.
+This is a glider race in the terminal. A tug takes you up, and you choose when to let go. From then
+on you have no power, and can only climb by circling in thermals, which are invisible columns of
+rising air. Your gauge shows how fast you're climbing, but it's always a little late.
 
-    stet build     # writes tmp/main
-    tmp/main       # a random day
-    tmp/main 7     # day 7, whose weather and course are always the same
+The aim is to round three turning points in order, and get home before three rivals do. Afterward, a
+replay shows the air that you missed, an analysis says where the time went, and you can fly the race
+again from any moment. A race takes about five minutes.
 
-It needs a UTF-8 terminal with 256 colors or more, and at least 80 by 24. A larger one looks better,
-and the replay keeps its pace up to 240 by 67.
+## Building and running it
+The game is written in Stet. Run these commands in the project's folder:
 
+    stet build     # writes the program to tmp/main
+    tmp/main       # flies a random day
+    tmp/main 7     # flies day 7, whose weather and course are always the same
+
+A day is a number from 0 to 4294967295. The game needs a UTF-8 terminal with 256 colors or more, and
+at least 80 columns by 24 rows. A larger one looks better, and the replay keeps its pace up to 240
+by 67.
+
+## A first race
+Run `tmp/main 109`, and press Enter to take off. Then press each of these keys as the clock at the
+top left reaches its time. The clock runs four times as fast as a real one, so press 1 to slow it
+down before each key, and 2 to speed it up again. You can also pause with p, and keys still work.
+
+| Clock | Key | What happens |
+|-|-|-|
+| 4:00 | Space | You drop the towline, and the glider heads for point 1. |
+| 6:32 | Space | You've flown into a thermal, and start to circle in it. |
+| 10:30 | Enter | You stop circling near the clouds, and glide round the rest of the course. |
+
+Press nothing more, and the race ends with these results:
+
+    You came second.
+
+    1 Mabel home in 18:48
+    2 You   home in 19:27
+    3 Otto  home in 19:50
+    4 Ines  home in 26:54
+
+    You let go at 698 m, and circled for 4:04 at +3.4 m/s.
+    You passed 1 good thermal, worth up to +2.3 m/s.
+    Best glide: go at 9:30 at 110 km/h, home in 18:22, saving 1:05.
+
+If your keys come later in those same seconds, the figures differ a little, and you're home by
+19:29. Any later than that, you may land short of home.
+
+The last line says that you climbed for too long. To try its advice, press Enter for the replay, g
+to go to 9:30, and f to take the controls. Then press Enter and p, and you're home in 18:22.
+
+## The keys
 | Key | In flight | In the replay |
 |-|-|-|
 | Space | drop the towline; after that, circle or level out | pause |
@@ -29,21 +66,25 @@ and the replay keeps its pace up to 240 by 67.
 
 ## How to win
 - **Find lift** under birds, by circling rivals, and upwind of bright white clouds. Thermals lean,
-  so the lower you are, the farther upwind to look. Some show no sign at all.
-- **Center it.** Press Space as the gauge swings up. The scope beside the map shows your circles,
-  colored by climb. When you're heading toward the warmer side, press Space to level out, and a
-  moment later press it again. The wind keeps carrying you out, so keep at it.
-- **Go.** Leave a weak climb if you're high enough to reach a better one. The bar along the top
-  shows in blue how much of the course you can glide. Once that reaches H, more height is only
-  worth what you can turn into speed.
+  so the lower you are, the farther upwind you should look. Some show no sign at all.
+- **Center it.** Press Space as the gauge swings up. The scope, which is the close view beside the
+  map, shows your circles, colored by climb. When you're heading toward the warmer side, press Space
+  to level out, and a moment later press it again. The wind keeps carrying you out, so keep at it.
+- **Go.** Leave a weak climb if you're high enough to reach a better one. Once you can glide home,
+  more height is only worth what you can turn into speed.
 
-The Glide line says how much height you'd have left at home, at the speed that you've set. It sets
-some aside for turning onto each leg. On the last straight, when home is next, you're in less than a
-gentle bank and your track is within 10° of home, it sets aside just 20 m. **Sink can leave any
-glide short,** since the line, the bar, the route and the disk all count on air that neither rises
-nor sinks.
+### How far you can glide
+Four things show your range, at the cruising speed that you've set. The lit disk on the map is the
+ground that you can reach. The route on the map and the bar along the top are blue for as much of
+the course as you can glide. The Glide line says how much height you'd have left at home.
 
-## This climb and the last
+They all set some height aside for turning onto each leg. You're on the last straight when home is
+next, the glider is actually in less than a gentle bank, and its track is within 10° of home. There
+the Glide line, the bar and the route set aside just 20 m.
+
+**Sink can leave any glide short,** since all four count on air that neither rises nor sinks.
+
+### This climb and the last
 Two lines under the gauge help you choose when to go. Each gives the height gained and the average
 rate, as in `+412 m  +2.9`, or a dash if there's nothing to show.
 - **This** is the climb that you're in. It appears once your turn has gone all the way round, and
@@ -57,81 +98,47 @@ you to the key that banks you again. Twelve seconds or more always does, and in 
 on the bank. The results, the replay and the analysis go by the same limits.
 
 ## After the race
-- **The analysis** splits each pilot's time into tow, climbing and gliding, and so the gap between
-  you and the fastest rival. It lists your climbs: ↑ and ↓ choose one, Enter shows it in the replay,
-  and Esc goes back.
+- **The analysis** splits each pilot's time into tow, climbing and gliding, and does the same for
+  the gap between you and the fastest rival. It also lists your climbs. ↑ and ↓ choose one, Enter
+  shows it in the replay, and Esc goes back.
 - **The best glide** says when you should have gone for home, and how fast. It's found by gliding
   on through the day's real air, from every ten seconds of your flight while home was in range, with
   height for a turn. A ◆ marks it on the replay's height chart.
-- **Practice.** In the replay, f hands you the controls, paused, at any moment between the tow and
-  the end. To try the advice, press g and f, set the speed, and press Enter and p. Your real result
-  stands, and r or n starts a real race again.
+- **Practice** starts when you press f in the replay. You get the controls, paused, at any moment
+  between the tow and the end. Your real result stands, and r or n starts a real race again.
 
 ## What's proved
-The race moves in ticks of a quarter second. The proofs stop at what each screen is handed, so the
-figures, words and pictures that it draws are only tested. No proof rules out a crash.
-- **The tow.** No key but Space lets go, and nor does waiting. Once you've let go, the line drops as
-  soon as the race moves on, and you never get it back.
-- **No power.** Off tow, a glider sinks at least a meter a second through the air, whatever the
-  pilot does, and gains height only where the air is rising.
-- **The same glider in the same air.** One rule moves you and every rival, in the day's wind and the
-  lift at each glider's own place, height and time.
-- **What a pilot is told.** The gauge is the glider's true climb of exactly 2½ seconds before. Its
-  average and the trail's climbs are as late, and the altimeter is rounded down to 10 m. Every
-  cloud, flock and circling glider that's reported is within sight.
-- **Rivals** decide from just what a pilot is told, and each decision sets their controls. The build
-  refuses code of theirs that reads the air directly.
-- **Your map and instruments** are handed what a pilot is told, and the map only rivals within 3 km.
-  The cockpit never works out the lift at a place, and the replay opens only once every flight is
-  over.
-- **This and Last** are the latest of the climbs found so far, with their real heights. A climb
-  moves to Last once you've flown straight for over 10½ seconds at a stretch, or the flight is over.
-  In flight, neither counts air that the gauge hasn't yet reported. What counts as straight is only
-  tested.
-- **The range's inputs.** The disk, the blue of the route and the bar, and the Glide line are all
-  worked out from the real wind, your chosen speed and the altimeter. All but the disk also go by
-  whether you're on the last straight, and the rivals and the best glide never use its 20 m. Telling
-  when you're on it is only tested.
-- **The course.** A point counts just when it's the next one and the glider is in its zone, even
-  as it touches down, but never on tow. Nobody is listed as home without the three points and the
-  finish, in order. A flight that's over doesn't change.
-- **The replay.** Each tick of a flight is recorded as it was flown, and never changed. The lift is
-  worked out from the race's own air, at the replay's moment and your height then.
-- **A miss** is never put at a moment of one of your climbs whose average rate is at least the
-  thermal's. Finding the misses and the climbs is only tested.
-- **Taking over** is refused just on tow and at the flight's end. Otherwise it brings back the whole
-  race, rivals and air included, as it was at that moment. From there, as from takeoff, the race
-  depends only on the day and on how your controls have been set.
-- **Your real result** is noted when you first take over, and nothing changes it until a new race
-  starts. The results of practice never give a real race's verdict.
-- **The analysis's sums.** Each pilot's three times add up to that pilot's clock, and the parts of
-  a gap add up to the difference between the two clocks.
+`stet prove` checks these rules for every day and every way of flying. The proofs cover the
+information that goes to each screen, but not how it's drawn, and they don't rule out a crash.
+- Only Space drops the towline, and you never get it back. After that, a glider gains height only
+  where the air is rising.
+- You and your rivals fly the same glider through the same air.
+- The gauge and the trail are exactly 2½ seconds late, and This and Last never count newer air in
+  flight. The altimeter is rounded down to 10 m, and nothing is reported that's out of sight.
+- Rivals decide from those instruments and sights alone. Your cockpit never works out the lift, and
+  the replay opens only once every flight is over.
+- Your range is worked out from the real wind, your chosen speed and the altimeter. The disk, the
+  rivals and the best glide always allow for a turn, even on the last straight.
+- Points count only in order, and never on tow. Nobody is listed as home without rounding them all.
+- The record of a flight is never changed, and the replay's lift comes from the race's own air.
+- Of the climbs that are found, This and Last are the latest, with their real heights. No thermal is
+  called missed during one that was at least as good.
+- Taking over brings back the whole race as it was, and practice never changes your real result.
+- In the analysis, each pilot's times add up to the clock, and the parts of a gap to the whole.
 
 ## What's only tested
-- **The best glide.** It's compared with every glide that a player could have tried from the Glide
-  line with its usual height for turning, on two flights. Other tests read the advice off the
-  screen, follow it by the keys, and get home on the very tick.
-- **That the gliding range can be flown.** The tests fly the real glider to within 20 m of places on
-  its edge and all over its inside, from any height, in many winds and from many attitudes,
-  including fast turns the wrong way. Places inside are flown to with the player's banks alone, too.
-  Other tests read the range and the Glide line off the screen, and fly to see that they're true.
-  That includes the last straight, at any speed and out to its limits of bank and angle.
-  All of those flights meet no sink. The bar is blue up to a point just when that point is in range.
-- **Finding the climbs:** what counts as one, where it starts and ends, and so how long you may
-  level out in it. Ten and twelve seconds are tried between every two banks. Also that Last agrees
-  with the analysis after the race. At every tick of generated flights, both lines' climbs are
-  compared with those that are listed at the end.
-- **That nothing hidden shows.** The live screen is the same whatever the air of the last ten ticks
-  was, apart from the altimeter. The map is the same with or without a rival who's out of sight.
-- **That all in sight is reported and drawn,** that what's reported is really there, and that a
-  cloud doesn't give away its thermal's strength.
-- **That nothing else works a rival's controls.** Twins that are fed from the recorded heights make
-  the same choices. Rivals usually get round.
-- **The replay's screen,** against notes taken during the flight. Its missed thermals are checked
-  against a plain model of the rule, and the time spent circling against the turns that were flown.
-- **The replay's speed.** A script times every zoom against the near one, and slow/replay.stet times
-  the range zoom's pace and keys in the built program. Its air is compared with a plain drawing.
-- **The keys:** that Space does let go, that the others set the right controls, and that the same
-  keys set them the same way after taking over.
-- The weather, the size of the zones, the order of the standings and your place in them, which
-  rival the gap is to, and the rest of the screens.
+`stet test --scripts` checks the rest on chosen and generated flights.
+- Places that are marked in range can be reached, and the Glide line's height gets you home. The
+  tests fly there from many heights, winds and turns, but none of those flights meets sink.
+- Following the best glide gets you home in the time that's given. On two flights, it's compared
+  with every other glide that could have been advised.
+- The right climbs and missed thermals are found, leveling has the limits above, and the last
+  straight starts where it should.
+- The screens show the right words, figures and pictures. They leave out nothing that's in sight,
+  and give away nothing that's hidden.
+- Each key sets the right controls, and nothing but a rival's own decisions sets that rival's.
+- The weather, the size of the turning points and the order of the standings follow their rules, and
+  the rivals usually get round.
+- No zoom is slow to draw. slow/replay.stet, which is run by hand, times the replay's real pace.
+
+NOTES.md has the finer rules, and AGENTS.md is a guide to the code.
