@@ -11,8 +11,7 @@ const roll_in_ticks = 2
 // A pilot may level out to move the circle, and still be in the same climb. What ends it is a
 // straight stretch of 43 ticks, or 10¾ seconds, which the claims below spell out on purpose.
 // - Ten seconds from key to key mustn't end it. They're 40 ticks, or 42 with rolling in again.
-// - Twelve seconds must. They're 48 ticks, or 43 after the five that a steep turn takes to roll
-//   out.
+// - Twelve seconds must. They're 48 ticks, or 43 after rolling out of a steep turn.
 const long_straight_ticks = 10 * ticks_per_second + roll_in_ticks + 1
 
 // It covers the ticks from `first` to `last`, and its heights are in meters.
