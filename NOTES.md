@@ -78,8 +78,9 @@ These are the ones that neither SPEC.md nor README.md gives.
   to the fastest rival is split by those shown times, and only if both got home.
 - Practice starts at the usual pace and the replay's zoom, with everything else as it was when the
   clock reached that moment. So a key that was pressed just then has to be pressed again. Its
-  cockpit, results, replay and analysis all say that it's practice, and the last two cover it from
-  takeoff, in place of the flight before. Its results give the real place and outcome too.
+  cockpit, results, replay and analysis all say that it's practice, and never that the player won.
+  The last two cover it from takeoff, in place of the flight before, and its results give the real
+  place and outcome too.
 - In terminals up to 240 by 67, the replay answers a key within half a second, even after one was
   held.
 - The replay always shows the whole day number, and the pace or "paused". Its title leaves out "of

@@ -114,16 +114,18 @@ information that goes to each screen, but not how it's drawn, and they don't rul
   where the air is rising.
 - You and your rivals fly the same glider through the same air.
 - The gauge and the trail are exactly 2½ seconds late, and This and Last never count newer air in
-  flight. The altimeter is rounded down to 10 m, and nothing is reported that's out of sight.
-- Rivals decide from those instruments and sights alone. Your cockpit never works out the lift, and
-  the replay opens only once every flight is over.
-- Your range is worked out from the real wind, your chosen speed and the altimeter. The disk, the
-  rivals and the best glide always allow for a turn, even on the last straight.
+  flight. The altimeter is rounded down to 10 m, and no cloud, bird or glider reaches the map from
+  out of sight.
+- Rivals decide only from what their own instruments and eyes tell them. Your cockpit never works
+  out the lift, and the replay opens only once every flight is over.
+- Your range is worked out from the real wind, your chosen speed and the altimeter. The rivals and
+  the best glide never count on the last straight's 20 m.
 - Points count only in order, and never on tow. Nobody is listed as home without rounding them all.
 - The record of a flight is never changed, and the replay's lift comes from the race's own air.
 - Of the climbs that are found, This and Last are the latest, with their real heights. No thermal is
   called missed during one that was at least as good.
-- Taking over brings back the whole race as it was, and practice never changes your real result.
+- Taking over brings back the whole race as it was, and practice never changes your real result or
+  gets a real race's verdict.
 - In the analysis, each pilot's times add up to the clock, and the parts of a gap to the whole.
 
 ## What's only tested
